@@ -1,0 +1,96 @@
+// A draft's text, with its linked blanks.
+import json { Json }
+import ../span { Span }
+import ./pieces { Field, Piece, bytes_of, splice, text_of }
+
+pub data Document { pieces: List<Piece> = [], fields: List<Field> = [] }
+Document is Json
+
+pub fn Document.text(self) -> Text { text_of(@pieces, @fields) }
+
+pub fn Document.span_of(self, index: Int) -> Span {
+  require 0 <= index < @pieces.size
+
+  from = text_of(@pieces[..index], @fields).size
+  Span { from, to: from + @pieces[index].text(@fields).size }
+}
+
+// Linked blanks always hold identical text, in the very text that's shown and copied.
+pub proof fn linked_blanks_match(document: Document, first: Int, second: Int, field: Size) {
+  require 0 <= first < document.pieces.size and document.pieces[first] == :blank(field)
+  require 0 <= second < document.pieces.size and document.pieces[second] == :blank(field)
+  claim if document.text() returns text
+      and document.span_of(first) returns a
+      and document.span_of(second) returns b {
+    text.bytes[a.from..a.to] == text.bytes[b.from..b.to]
+      and text.bytes[a.from..a.to] == document.pieces[first].text(document.fields).bytes
+  }
+
+  piece_is_in_place(document.pieces, document.fields, first)
+  piece_is_in_place(document.pieces, document.fields, second)
+}
+
+proof fn piece_is_in_place(all: [Piece], fields: [Field], index: Int) {
+  require 0 <= index < all.size
+  claim bytes_of(all, fields)
+    == bytes_of(all[..index], fields)
+      + all[index].text(fields).bytes
+      + bytes_of(all[index + 1..], fields)
+}
+
+// The field that a piece shows, if it's a blank.
+pub fn Document.field_at(self, index: Int) -> read Field? {
+  :blank(field) = try @pieces.get(index) else return none
+  @fields.get(field)
+}
+
+// Fills in a blank, and with it all that are linked to it.
+pub fn Document.fill(edit self, index: Int, value: Str) {
+  if @pieces[index] is :blank(field) { @fields[field].value = value }
+}
+
+// An ordinary edit, which changes nothing outside its span, even if it cuts into a linked blank.
+pub fn Document.overwrite(edit self, span: Span, typed: Str) {
+  spec before = (old self).text().bytes
+  claim if span.to <= before.size {
+    @text().bytes == before[..span.from] + typed.bytes + before[span.to..]
+  }
+
+  @pieces = splice(@pieces, @fields, span, [:typed(typed)])
+  if @text().is_empty() { self = Document {} }
+}
+
+// Puts in a passage, whose blanks are linked to none that were here. Returns the passage's number.
+pub fn Document.insert(edit self, span: Span, passage: Document) -> Int {
+  first = @fields.size
+  @fields.append(passage.fields.map(field => Field { ..field, passage: first }))
+  renumbered = passage.pieces.map(piece => if piece is :blank(field) {
+    Piece.blank(first + field)
+  } else {
+    piece
+  })
+
+  @pieces = splice(@pieces, @fields, span, renumbered)
+  first
+}
+
+// The blanks that Tab stops at, which are the first of each linked set. Dates need no filling in.
+pub fn Document.stops(self) -> List<Int> {
+  var stops = List<Int>(), seen = Set<Int>()
+  for index, piece in @pieces {
+    if piece is :blank(field) and @field_at(index)?.is_date == false and seen.add(field) {
+      stops.push(index)
+    }
+  }
+
+  stops
+}
+
+pub fn Document.unfilled(self) -> List<Int> {
+  @stops().filter(index => @field_at(index) is some(field) and field.value is none)
+}
+
+// How many places show this blank, counting itself.
+pub fn Document.link_count(self, index: Int) -> Int {
+  @pieces.count(piece => piece == @pieces[index])
+}

@@ -1,0 +1,51 @@
+// It reads "Hi [Name], [Day]. Bye [Name]".
+fn note() -> Document {
+  Document {
+    pieces: [
+      :expanded("Hi "), :blank(0), :expanded(", "), :blank(1), :expanded(". Bye "), :blank(0),
+    ],
+    fields: [Field { label: "Name" }, Field { label: "Day" }],
+  }
+}
+
+test "a name that's typed once appears everywhere" {
+  var document = note()
+  expect document.stops() == [1, 3] and document.link_count(1) == 2
+  document.fill(5, "Zoë")
+  expect document.text() == "Hi Zoë, [Day]. Bye Zoë"
+  expect document.unfilled() == [3]
+}
+
+test "cutting into one copy unlinks it, and leaves the other alone" {
+  var document = note()
+  document.fill(1, "Anna")
+  document.overwrite(Span { from: 1, to: 5 }, "en")
+  expect document.text() == "Henna, [Day]. Bye Anna"
+  document.fill(document.stops()[1], "Bo")
+  expect document.text() == "Henna, [Day]. Bye Bo"
+}
+
+test "an empty blank outlasts an edit beside it, but not one around it" {
+  var document = note()
+  document.fill(3, "")
+  document.overwrite(Span { from: 10, to: 11 }, "")
+  document.overwrite(Span.at(10), "!")
+  document.fill(3, "x")
+  expect document.text() == "Hi [Name],x!. Bye [Name]"
+  document.fill(3, "")
+  document.overwrite(Span { from: 9, to: 11 }, "")
+  expect document.stops() == [1]
+}
+
+test "two passages from one snippet aren't linked" {
+  var document = note()
+  _ = document.insert(Span.at(0), note())
+  document.fill(1, "Al")
+  expect document.text() == "Hi Al, [Day]. Bye AlHi [Name], [Day]. Bye [Name]"
+}
+
+test "typing makes one piece" {
+  var document = Document {}
+  for at in 0..3 { document.overwrite(Span.at(at), "a") }
+  expect document.pieces == [:typed("aaa")]
+}

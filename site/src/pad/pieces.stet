@@ -1,0 +1,113 @@
+// The pieces that a draft's text is made of. A blank has no text of its own. It shows a field, and
+// blanks are linked by showing the same one.
+import json { Json }
+import ../span { Span }
+
+// Wording that came from a snippet is told apart from what was typed, so that it isn't proposed
+// again.
+pub type Piece = typed(Text) | expanded(Text) | blank(field: Size)
+Piece is Json
+
+pub data Field {
+  label: Text,
+  value: Text? = none,  // It's none until the blank has been filled in.
+  options: List<Text> = [],
+  is_date: Bool = false,
+  passage: Int = 0,  // The fields from one expansion share this number.
+}
+
+Field is Json
+
+pub fn Field.text(self) -> Text { @value else "[{@label}]" }
+
+pub fn Piece.text(self, fields: [Field]) -> Text {
+  match self {
+    :typed(text) | :expanded(text) => text
+    :blank(field) => if fields.get(field) is some(shown) { shown.text() } else { "" }
+  }
+}
+
+pub spec fn bytes_of(pieces: [Piece], fields: [Field]) -> [u8] {
+  pieces.flat_map(piece => piece.text(fields).bytes)
+}
+
+pub fn text_of(pieces: [Piece], fields: [Field]) -> Text {
+  claim result.bytes == bytes_of(pieces, fields)
+
+  var text = ""
+  for piece in pieces { text.add(piece.text(fields)) }
+  text
+}
+
+// Puts `inserted` in the place of a span of the text. A blank that's cut into becomes plain
+// wording.
+pub fn splice(pieces: [Piece], fields: [Field], span: Span, inserted: [Piece]) -> List<Piece> {
+  spec before = bytes_of(pieces, fields)
+  claim if span.to <= before.size {
+    bytes_of(result, fields) == before[..span.from] + bytes_of(inserted, fields) + before[span.to..]
+  }
+
+  // An empty blank at either end of the span is kept.
+  (head, rest) = split(pieces, fields, span.from, empty_go_first: true)
+  (_, tail) = split(rest, fields, span.to - span.from, empty_go_first: false)
+  joined(head + inserted + tail, fields)
+}
+
+fn split(
+  pieces: [Piece],
+  fields: [Field],
+  at: Size,
+  empty_go_first: Bool,
+) -> (List<Piece>, List<Piece>) {
+  claim bytes_of(result.0, fields) + bytes_of(result.1, fields) == bytes_of(pieces, fields)
+  claim bytes_of(result.0, fields).size == min(at, bytes_of(pieces, fields).size)
+
+  var left: Int = at
+  for i, piece in pieces {
+    invariant left >= 0 and left + bytes_of(pieces[..i], fields).size == at
+
+    text = piece.text(fields)
+    if left == 0 and not (empty_go_first and text.is_empty()) { return (pieces[..i], pieces[i..]) }
+    if left < text.size {
+      return (
+        pieces[..i] + [piece.cut_to(text[..left])],
+        [piece.cut_to(text[left..])] + pieces[i + 1..],
+      )
+    }
+
+    left -= text.size
+  }
+
+  (pieces, [])
+}
+
+fn Piece.cut_to(self, text: Str) -> Piece {
+  if self is :typed(_) { :typed(text) } else { :expanded(text) }
+}
+
+// Runs neighbors of one kind together, so that typing doesn't leave a piece for each key.
+fn joined(pieces: [Piece], fields: [Field]) -> List<Piece> {
+  claim bytes_of(result, fields) == bytes_of(pieces, fields)
+
+  var kept = List<Piece>()
+  for i, piece in pieces {
+    invariant bytes_of(kept, fields) == bytes_of(pieces[..i], fields)
+
+    if kept.last() is some(last) and last.joined_with(piece) is some(both) {
+      kept.pop()
+      kept.push(both)
+    } else if piece is :blank(_) or not piece.text(fields).is_empty() {
+      kept.push(piece)
+    }
+  }
+
+  kept
+}
+
+fn Piece.joined_with(self, next: Piece) -> Piece? {
+  match (self, next) {
+    (:typed(first), :typed(second)) => :typed(first + second)
+    (:expanded(first), :expanded(second)) => :expanded(first + second)
+    else => none
+  }
+}
