@@ -87,10 +87,34 @@ pub fn Document.stops(self) -> List<Int> {
 }
 
 pub fn Document.unfilled(self) -> List<Int> {
-  @stops().filter(index => @field_at(index) is some(field) and field.value is none)
+  @stops().filter(index => (@field_at(index)?.value else "").is_empty())
 }
 
 // How many places show this blank, counting itself.
 pub fn Document.link_count(self, index: Int) -> Int {
   @pieces.count(piece => piece == @pieces[index])
+}
+
+// The pieces that a span lies within. A caret between two pieces is within both.
+pub fn Document.pieces_holding(self, span: Span) -> List<Int> {
+  var found = List<Int>(), from: Size = 0
+  for index, piece in @pieces {
+    to = from + piece.text(@fields).size
+    if (Span { from, to }).holds(span) { found.push(index) }
+    from = to
+  }
+
+  found
+}
+
+// The last piece of the passage that a blank is in.
+pub fn Document.last_of_passage(self, blank: Int) -> Int {
+  passage = @field_at(blank)?.passage else return blank
+  var last = blank
+  for index in blank + 1..@pieces.size {
+    runs_on = index == last + 1 and @pieces[index] is :expanded(_)
+    if runs_on or @field_at(index)?.passage == passage { last = index }
+  }
+
+  last
 }

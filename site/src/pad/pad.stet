@@ -1,0 +1,159 @@
+// A draft as it's being edited: where the caret is, which blank it's in, and what the keys do.
+import ../snippets/library { Library }
+import ../span { Span }
+import ./change { Change }
+import ./document { Document }
+import ./pieces { Field }
+import ./trigger { Trigger }
+
+pub data Pad {
+  document: Document = Document {},
+  selection: Span = Span.at(0),
+  // The piece that takes what's typed. A caret at a blank's edge could be in it or beside it.
+  active: Int? = none,
+}
+
+pub fn Pad.open(document: Document) -> Pad {
+  var pad = Pad { document, selection: Span.at(document.text().size) }
+  if document.unfilled().first() is some(index) { pad.enter(index) }
+  pad
+}
+
+pub fn Pad.active_field(self) -> read Field? { @document.field_at(try @active) }
+
+// Notes where the person has put the caret.
+pub fn Pad.select(edit self, selection: Span) {
+  if selection == @selection { return }
+  @selection = selection
+  if @active is some(index) and @document.span_of(index).holds(selection) { return }
+  @active =
+    @document.pieces_holding(selection).first_where(index => @document.field_at(index) is not none)
+}
+
+pub fn Pad.enter(edit self, index: Int) {
+  @active = index
+  @selection = @document.span_of(index)
+}
+
+pub fn Pad.step_out(edit self) {
+  if @active is some(index) { @rest_at(@document.span_of(index).to) }
+}
+
+fn Pad.rest_at(edit self, offset: Size) {
+  @active = none
+  @selection = Span.at(offset)
+}
+
+// Only the active blank passes an edit on to its links. Otherwise, backspacing over "Thanks, Ann"
+// would take the name out of "Dear Ann" too.
+pub fn Pad.apply(edit self, change: Change) {
+  if @active is some(index) and @edit_blank(index, change) { return }
+  @document.overwrite(change.span, change.typed)
+  @rest_at(change.span.from + change.typed.size)
+}
+
+// Returns false if the change isn't this blank's to take.
+fn Pad.edit_blank(edit self, index: Int, change: Change) -> Bool {
+  blank = @document.span_of(index)
+
+  // As in a form's field, one Backspace too many does nothing.
+  if blank.is_empty() and change.typed.is_empty() { return true }
+  if not blank.holds(change.span) { return false }
+
+  value = @document.field_at(index)?.value else {
+    if change.typed == "\n" { _ = @go_forward() } else { @fill(change.typed) }
+    return true
+  }
+
+  at_edge = change.span == Span.at(blank.from) or change.span == Span.at(blank.to)
+  if at_edge and change.typed == "\n" { return false }
+  before_caret = value[..change.span.from - blank.from] + change.typed
+  @fill(before_caret, after_caret: value[change.span.to - blank.from..])
+  true
+}
+
+// Replaces what's in the active blank.
+pub fn Pad.fill(edit self, text: Str, after_caret: Str = "") {
+  index = @active else return
+  @document.fill(index, text + after_caret)
+  @selection = Span.at(@document.span_of(index).from + text.size)
+}
+
+// Tab goes through a passage's blanks, and then to its end. From elsewhere it goes to the next
+// blank that's still to be filled. Returns false if there's nowhere to go.
+pub fn Pad.go_forward(edit self) -> Bool {
+  current = @active else {
+    @enter(
+      @document.unfilled().first_where(it => @document.span_of(it).to > @selection.to)
+        else return false
+    )
+    return true
+  }
+
+  last = @document.last_of_passage(current)
+  match @document.stops().first_where(stop => current < stop <= last) {
+    some(next) => @enter(next)
+    none => @rest_at(@document.span_of(last).to)
+  }
+
+  true
+}
+
+pub fn Pad.go_back(edit self) -> Bool {
+  previous = @document.stops().last_where(stop => {
+    if @active is some(current) {
+      stop < current
+    } else {
+      @document.span_of(stop).to <= @selection.from
+    }
+  })
+
+  @enter(previous else return false)
+  true
+}
+
+// The abbreviation that's ready to expand. It has to have been typed, and not in a blank, where it
+// may be someone's name.
+pub fn Pad.trigger(self, library: Library) -> Trigger? {
+  if @active is not none or not @selection.is_empty() { return none }
+  found = try trigger.find(@document.text(), @selection.to, library)
+  if @document.pieces_holding(found.span).any(index => @document.pieces[index] is :typed(_)) {
+    found
+  } else {
+    none
+  }
+}
+
+// Puts a passage in an abbreviation's place. If it has blanks, the space or the new line that set
+// it off goes too, since the caret is about to leave that behind.
+pub fn Pad.expand(edit self, abbreviation: Span, passage: Document) {
+  takes_key =
+    not passage.stops().is_empty() and @document.text()[abbreviation.to..@selection.to].is_blank()
+  @put(
+    Span { ..abbreviation, to: if takes_key { @selection.to } else { abbreviation.to } },
+    passage,
+  )
+}
+
+// Puts a passage at the caret, apart from the word before it. If that's in a blank, it goes after
+// the blank's own passage.
+pub fn Pad.insert(edit self, passage: Document) {
+  if @active is some(index) {
+    @rest_at(@document.span_of(@document.last_of_passage(index)).to)
+  }
+
+  if @document.text().get(@selection.from - 1) is some(before) and not before.is_space() {
+    @apply(Change { span: @selection, typed: if passage.text().has('\n') { "\n\n" } else { " " } })
+  }
+
+  @put(@selection, passage)
+}
+
+fn Pad.put(edit self, span: Span, passage: Document) {
+  after_caret = @document.text().size - @selection.to
+  number = @document.insert(span, passage)
+  match @document.stops().first_where(stop => @document.field_at(stop)?.passage == number) {
+    some(first) => @enter(first)
+    none => @rest_at(@document.text().size - after_caret)
+  }
+}

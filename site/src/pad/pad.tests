@@ -1,0 +1,132 @@
+import ../helpers { library_of }
+import ./passage
+
+fn snippets() -> Library {
+  library_of([("hi", `Hi {Name}, {Day}. Bye {Name}!`), ("ty", "Thank you"), ("two", `{A}{B}/{A}`)])
+}
+
+fn passage_for(name: Str) -> Document { passage.expand([:include(name)], snippets(), _ => "") }
+
+// Edits the text as a browser would, and tells the pad only what a browser does.
+fn Pad.replace_text(edit self, span: Span, typed: Str) {
+  before = @document.text()
+  after = before[..span.from] + typed + before[span.to..]
+  @apply(change.between(before, @selection, after, span.from + typed.size))
+}
+
+// ⇥ is Tab, ⇤ is Shift+Tab, ⌫ is Backspace, ⎋ is Escape and ← is Left.
+fn Pad.press(edit self, keys: Str) {
+  for key in keys.chars {
+    var before = @document.text()[..@selection.from].char_list()
+    left = @selection.from - (before.pop().map(c => "{c}".size) else 0)
+    match key {
+      '⇥' => _ = @go_forward()
+      '⇤' => _ = @go_back()
+      '⎋' => @step_out()
+      '←' => @select(Span.at(left))
+      '⌫' => @replace_text(
+        if @selection.is_empty() { Span { ..@selection, from: left } } else { @selection },
+        "",
+      )
+      else => {
+        found = @trigger(snippets())
+        @replace_text(@selection, "{key}")
+        if key == ' ' and found is some(it) {
+          @expand(it.span, passage_for(it.snippet.abbreviation))
+        }
+      }
+    }
+  }
+}
+
+fn after(keys: Str) -> Text {
+  var pad = Pad {}
+  pad.press(keys)
+  pad.document.text()
+}
+
+test "Tab goes through the blanks, and then to the passage's end" {
+  expect after("hi ") == "Hi [Name], [Day]. Bye [Name]!"
+  expect after("hi Ann⇥Monday⇥ PS") == "Hi Ann, Monday. Bye Ann! PS"
+  expect after("hi Ann⇥Monday⇥⇤⇤Zoë") == "Hi Zoë, Monday. Bye Zoë!"
+}
+
+expect after("(ty) ty x") == "(Thank you) Thank you x"
+
+test "blanks that touch keep their own text, even when it's alike" {
+  expect after("two aa⇥aaa⌫⇥a") == "aaaa/aaa"
+  expect after("two ⌫⇥⌫⇤x⇥y") == "xy/x"
+}
+
+test "any copy can be edited later" {
+  expect after("hi Ann⇥⇥←a") == "Hi Anna, [Day]. Bye Anna!"
+  expect after("hi ⇥⇥←←←Bo") == "Hi Bo, [Day]. Bye Bo!"
+}
+
+test "backspacing over a copy from outside leaves the other alone" {
+  expect after("hi Ann⇥⇥⌫⌫⌫⌫") == "Hi Ann, [Day]. Bye "
+}
+
+test "one Backspace too many stays in the blank" {
+  expect after("hi Al⌫⌫⌫⌫Bo") == "Hi Bo, [Day]. Bye Bo!"
+}
+
+test "Escape or a new line steps out of a blank, and Enter skips one that's unfilled" {
+  expect after("hi Ann⎋ Lee⇥now") == "Hi Ann Lee, now. Bye Ann!"
+  expect after("hi Ann\nx") == "Hi Ann\nx, [Day]. Bye Ann!"
+  expect after("hi \nnow") == "Hi [Name], now. Bye [Name]!"
+}
+
+test "nothing in a blank expands" {
+  expect after("hi ty ") == "Hi ty , [Day]. Bye ty !"
+  expect after("hi ty⎋ ") == "Hi ty , [Day]. Bye ty!"
+}
+
+test "Tab and Shift+Tab run out, so the keyboard isn't trapped" {
+  var pad = Pad {}
+  pad.press("two ⌫⇥⇥")
+  expect not pad.go_forward()
+  expect pad.go_back() and pad.go_back() and not pad.go_back()
+}
+
+test "a snippet that's picked goes after the passage that's being filled in" {
+  var pad = Pad {}
+  pad.press("hi Ann")
+  pad.insert(passage_for("two"))
+  pad.press("1")
+  expect pad.document.text() == "Hi Ann, [Day]. Bye Ann! 1[B]/1"
+}
+
+table Keys | text: Str {
+  letter   | "é"
+  line     | "\n"
+  greeting | " hi "
+  touching | " two "
+  tab      | "⇥"
+  back     | "⇤"
+  erase    | "⌫"
+  escape   | "⎋"
+  left     | "←"
+}
+
+type Step = press(Keys) | select(u8, u8) | pick
+
+test "whatever is done, the caret is in the text, and in the active blank" (steps: List<Step>) {
+  var pad = Pad {}
+  for step in steps {
+    text = pad.document.text()
+    match step {
+      :press(keys) => pad.press(keys.text)
+      :select(a, b) => pad.select(Span {
+        from: text.first_chars(min(a, b)).size,
+        to: text.first_chars(max(a, b)).size,
+      })
+      :pick => pad.insert(passage_for("hi"))
+    }
+
+    expect pad.document.text().slice(pad.selection.from, pad.selection.to) is not none
+    if pad.active is some(index) {
+      expect pad.active_field() is not none and pad.document.span_of(index).holds(pad.selection)
+    }
+  }
+}
