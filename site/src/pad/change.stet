@@ -15,3 +15,6 @@ pub fn between(before: Str, selection: Span, after: Str, caret: Size) -> Change 
   from = old_head[..selection.from].common_prefix(new_head).size
   Change { span: Span { from, to: old_head.size }, typed: new_head[from..] }
 }
+
+// A stop or a comma doesn't end a word, since "sig." may yet become "sig.png".
+pub fn Change.ends_word(self) -> Bool { @span.is_empty() and @typed is " " | "\n" }

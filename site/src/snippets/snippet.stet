@@ -1,6 +1,6 @@
 import json { Json }
 import unicode
-import ./template { Part }
+import ./template { Part, source_of }
 
 pub type Abbreviation = Text where is_abbreviation(it)
 
@@ -15,4 +15,13 @@ fn is_abbreviation(text: Str) -> Bool {
 
 pub fn Snippet.includes(self, abbreviation: Str) -> Bool {
   @parts.any(part => part is :include(name) and name == abbreviation)
+}
+
+// What lists call it, which is the start of its text if it has no title.
+pub fn Snippet.name(self) -> Text {
+  if @title.is_empty() {
+    unicode.truncate(source_of(@parts).words().list().join(" "), 40)
+  } else {
+    @title
+  }
 }

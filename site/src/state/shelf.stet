@@ -1,0 +1,32 @@
+// The saved snippets.
+import locale
+import storage
+import time { Date }
+import ../pad/document { Document }
+import ../pad/passage
+import ../snippets/dates { DateRule }
+import ../snippets/starters { starter_library }
+import ../snippets/template { Part }
+
+live saved = storage.slot("snippets", starter_library, area: :unsent)
+
+pub live library = @saved.value
+pub live by_abbreviation = @library.snippets.sorted_by(it => it.abbreviation.lower_ascii())
+
+// The passage that these parts expand to at that moment.
+pub fn passage_for(parts: [Part], now: Moment) -> Document {
+  today = locale.local_date(now) else time.date(now)
+  passage.expand(parts, @library, rule => show_date(rule, today))
+}
+
+fn show_date(rule: DateRule, today: Date) -> Text {
+  date = rule.day.counted_from(today) else return rule.source()
+  match rule.style {
+    :long => locale.date(date, :long)
+    :full => locale.date(date, :full)
+    :short => locale.date(date, :short)
+    :weekday => locale.date(date, :weekday)
+    :month => locale.date(date, :month_and_year)
+    :iso => "{date}"
+  }
+}

@@ -1,0 +1,66 @@
+// The draft that's open, and what each event in its textarea does.
+import ../pad/change
+import ../pad/pad { Pad }
+import ../pad/trigger { Trigger }
+import ../snippets/snippet { Snippet }
+import ./shelf
+import ./text_field
+
+pub var current = Pad {}
+
+// The textarea's text while an input method is composing a word. Changing it then would break the
+// word off, so the pad catches up afterward.
+var composing: Text? = none
+
+pub live text = @composing else @current.document.text()
+pub live ready = if @composing is none { @current.trigger(shelf.library) } else { none }
+
+pub fn note_selection() {
+  if @composing is none and text_field.selection("pad", @text) is some(selection) {
+    @current.select(selection)
+  }
+}
+
+pub fn take_input(after: Str, is_composing: Bool) {
+  @composing = if is_composing { after } else { none }
+  if is_composing { return }
+
+  caret = text_field.selection("pad", after)?.to else after.size
+  made = change.between(@current.document.text(), @current.selection, after, caret)
+  found = @ready
+  @current.apply(made)
+  if found is some(abbreviation) and made.ends_word() { expand(abbreviation) }
+  show()
+}
+
+// Returns false if the pad has no use for the key, which then moves the focus as usual.
+pub fn press_tab(is_backward: Bool) -> Bool {
+  if not is_backward and @ready is some(found) {
+    expand(found)
+  } else if not (if is_backward { @current.go_back() } else { @current.go_forward() }) {
+    return false
+  }
+
+  show()
+  true
+}
+
+pub fn step_out() {
+  @current.step_out()
+  show()
+}
+
+pub fn insert(snippet: Snippet) {
+  @current.insert(shelf.passage_for(snippet.parts, Clock.now()))
+  show()
+}
+
+fn expand(found: Trigger) {
+  @current.expand(found.span, shelf.passage_for(found.snippet.parts, Clock.now()))
+}
+
+fn show() {
+  text_field.show("pad", @text, @current.selection)
+  Window.focus("pad")
+  Window.scroll_into_view("caret")
+}

@@ -1,0 +1,47 @@
+import icons { Icon }
+import ../state/writing
+
+// Says what the next key will do. Its buttons stand in for Tab on a phone.
+pub view Hint() {
+  live document = writing.current.document
+  live waiting = @document.unfilled().size
+
+  <footer class="hint">
+    <p role="status">
+      if writing.ready is some(found) {
+        <strong>{found.snippet.name()}</strong>
+        <span><kbd>"Space"</kbd>" or "<kbd>"Tab"</kbd>" expands it"</span>
+      } else if writing.current.active is some(index) and @document.field_at(index) is some(field) {
+        links = @document.link_count(index)
+        <strong>{field.label}</strong>
+        if links > 1 {
+          <span class="links"><Icon name={icons.link}/>"in {links} places"</span>
+        }
+        <span class="wide-only"><kbd>"Tab"</kbd>" next "<kbd>"Esc"</kbd>" step out"</span>
+      }
+    </p>
+    if not @document.stops().is_empty() {
+      <span class="badge" class.warning={@waiting > 0} class.success={@waiting == 0}>
+        if @waiting > 0 {
+          "{@waiting.with_noun("blank", "blanks")} to fill"
+        } else {
+          "All filled in"
+        }
+      </span>
+      <button
+        class="ghost icon small"
+        aria-label="Previous blank"
+        on.click={_ = writing.press_tab(true)}
+      >
+        <Icon name={icons.chevron_left}/>
+      </button>
+      <button
+        class="ghost icon small"
+        aria-label="Next blank"
+        on.click={_ = writing.press_tab(false)}
+      >
+        <Icon name={icons.chevron_right}/>
+      </button>
+    }
+  </footer>
+}

@@ -1,0 +1,42 @@
+.paper { position: relative; display: grid; grid-template-columns: minmax(0, 1fr); min-height: 100% }
+
+/* The layers and the textarea have to wrap their text in exactly the same way. */
+.layer, textarea {
+  grid-area: 1 / 1;
+  margin: 0;
+  padding: 1.75rem clamp(1.1rem, 4vw, 3.25rem) 3rem;
+  border: 0;
+  font: 1.15rem / 2rem var(--font-writing);
+  font-kerning: none;
+  font-variant-ligatures: none;
+  letter-spacing: normal;
+  overflow-wrap: break-word;
+  tab-size: 4;
+  text-rendering: auto;
+  text-wrap: wrap;
+  white-space: pre-wrap;
+  word-spacing: .08em;
+}
+
+.layer { color: transparent; forced-color-adjust: none; pointer-events: none; user-select: none }
+
+textarea {
+  position: absolute;
+  inset: 0;
+  width: 100%;
+  height: 100%;
+  max-height: none;
+  overflow: hidden;
+  border-radius: 0;
+  outline: none;
+  background: none;
+  box-shadow: none;
+  caret-color: var(--primary-text);
+  field-sizing: fixed;
+  resize: none;
+}
+
+textarea::selection { background: color-mix(in srgb, var(--ring) 22%, transparent) }
+
+#caret { scroll-margin: 3rem }
+.ready { border-radius: 3px; background: var(--selected); box-shadow: 0 0 0 2px var(--selected), 0 2px 0 2px var(--ring) }

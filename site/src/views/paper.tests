@@ -1,0 +1,70 @@
+import test_tabs { css }
+import ./steps { keys, open_empty_draft, signature }
+
+with test_tabs
+
+// A test's clock starts on Monday, March 1, 2027.
+test "an abbreviation expands, and Tab goes through its linked blanks" {
+  tab = open_empty_draft()
+  keys(tab, "inv")
+  expect tab.texts(css(".hint p")) == ["Invoice reminder Space or Tab expands it"]
+  keys(tab, " Zoë")
+  expect tab.texts(css(".paper .linked")) == ["Zoë", "Zoë"]
+  expect tab.is_visible("in 2 places") and tab.is_visible("2 blanks to fill")
+  keys(tab, "⇥A-17⇥$40⇥\nPS")
+  expect tab.is_visible("All filled in")
+  expect tab.value("Draft")
+    == "Dear Zoë,\n\nInvoice A-17 for $40 is still open. Could you settle it by "
+      + "March 15, 2027, quoting A-17 as the reference? If you’ve already paid, Zoë, please ignore "
+      + "this note.\n\n{signature}\nPS"
+}
+
+test "Enter and Tab expand too, and punctuation stays where it was" {
+  tab = open_empty_draft()
+  keys(tab, "sig\n(sig) sig⇥!")
+  expect tab.value("Draft") == "{signature}\n({signature}) {signature}!"
+}
+
+test "an abbreviation inside a longer word never expands" {
+  tab = open_empty_draft()
+  keys(tab, "design resig sig.png e-sig sig's signal←←← ")
+  expect tab.value("Draft") == "design resig sig.png e-sig sig's sig nal"
+}
+
+test "pasted text doesn't expand, and an emoji doesn't shift the blanks" {
+  tab = open_empty_draft()
+  tab.paste("Draft", "🙂🙂 sig ")
+  keys(tab, "inv Al")
+  tab.paste("Draft", "🌷")
+  keys(tab, "x")
+  expect tab.value("Draft").starts_with("🙂🙂 sig Dear Al🌷x,\n")
+  expect tab.texts(css(".paper .linked")) == ["Al🌷x", "Al🌷x"]
+}
+
+test "a click on any copy of a name edits them all" {
+  tab = open_empty_draft()
+  keys(tab, "inv Ann⇥1⇥2⇥")
+  (pad, name) = (tab.bounding_box("Draft"), tab.bounding_boxes(css(".paper mark", text: "Ann"))[1])
+  tab.point_at("Draft", name.x - pad.x + 10.0, name.y - pad.y + 10.0)
+  tab.double_click("Draft")
+  keys(tab, "Bo")
+  expect tab.texts(css(".paper mark")) == ["Bo", "1", "2", "March 15, 2027", "1", "Bo"]
+}
+
+test "the buttons do what the keys do" {
+  tab = open_empty_draft()
+  tab.click("Insert inv")
+  tab.click("Next blank")
+  keys(tab, "7")
+  tab.click("Previous blank")
+  keys(tab, "Al")
+  expect tab.value("Draft").starts_with("Dear Al,\n\nInvoice 7 for [Amount]")
+}
+
+test "Tab leaves the pad when there's no blank to go to" {
+  tab = open_empty_draft()
+  keys(tab, "hello")
+  expect tab.is_focused("Draft")
+  keys(tab, "⇥")
+  expect not tab.is_focused("Draft")
+}

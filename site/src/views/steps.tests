@@ -1,0 +1,23 @@
+// Steps that the page tests share.
+import test_tabs { BrowserTab, open_tab }
+
+pub const signature = "Kind regards,\nMaya Lindqvist\nCustomer Care, Alder & Finch"
+
+pub fn open_empty_draft() -> BrowserTab { open_tab("/") }
+
+// Types wherever the focus is. ⇥ is Tab, ⇤ is Shift+Tab, ⌫ is Backspace and ⎋ is Escape.
+pub fn keys(tab: BrowserTab, typed: Str) {
+  for key in typed.chars {
+    tab.press(match key {
+      ' ' => "space"
+      '\n' => "enter"
+      '⇥' => "tab"
+      '⇤' => "shift+tab"
+      '⌫' => "backspace"
+      '⎋' => "escape"
+      '←' => "left"
+      '↓' => "down"
+      else => "{key}"
+    })
+  }
+}

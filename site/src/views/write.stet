@@ -1,0 +1,45 @@
+import ../state/shelf
+import ../state/writing
+import ./hint { Hint }
+import ./paper { Paper }
+
+pub view WriteScreen() {
+  <div class="write">
+    <section class="sheet-frame" aria-label="Writing pad">
+      <div class="scroller"><Paper/></div>
+      <Hint/>
+    </section>
+    <Abbreviations/>
+  </div>
+}
+
+view Abbreviations() {
+  <aside aria-label="Abbreviations">
+    <h2>"Your abbreviations"</h2>
+    <p class="muted">
+      if shelf.by_abbreviation.is_empty() {
+        "You have none yet. Make one under Snippets."
+      } else {
+        "Type one and press "
+        <kbd>"Space"</kbd>
+        ". Then "
+        <kbd>"Tab"</kbd>
+        " moves through its blanks."
+      }
+    </p>
+    <ul>
+      for snippet in shelf.by_abbreviation {
+        <li>
+          <button
+            class="plain"
+            aria-label="Insert {snippet.abbreviation}"
+            on.click={writing.insert(snippet)}
+          >
+            <code class="abbreviation">{snippet.abbreviation}</code>
+            <span>{snippet.name()}</span>
+          </button>
+        </li>
+      }
+    </ul>
+  </aside>
+}
