@@ -44,3 +44,5 @@ kbd { border-radius: 4px; background: var(--page) }
   font-weight: 600;
   overflow-wrap: anywhere;
 }
+
+.floating-panel.options { min-width: 12rem }

@@ -45,6 +45,12 @@ pub fn press_tab(is_backward: Bool) -> Bool {
   true
 }
 
+pub fn choose(option: Str) {
+  @current.fill(option)
+  _ = @current.go_forward()
+  show()
+}
+
 pub fn step_out() {
   @current.step_out()
   show()

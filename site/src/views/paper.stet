@@ -1,15 +1,45 @@
 // The pad is a real textarea, so spelling, dictation and screen readers work as they do anywhere.
 // Its colors are on layers behind it, which hold the same text in clear ink.
 import browser
+import widgets/combobox
 import ../state/writing
 import ./wording { Wording }
 
 pub view Paper() {
+  live options = writing.current.active_field()?.options else []
+  live chosen = writing.current.active_field()?.value
+
+  // Once a choice has been made, no option starts out highlighted, so tabbing past doesn't change
+  // it.
+  live list = combobox.choices(
+    @options,
+    mode: if @chosen is none { :auto_highlight } else { :suggest },
+    on.pick: writing.choose(value),
+  )
+
+  task offer_options {
+    restart on writing.current.active, @options
+    offer()
+  }
+
+  fn offer() {
+    if @options.is_empty() { @list.close() } else { @list.start_over() }
+  }
+
   fn press(key: KeyEvent) {
     writing.note_selection()
     if key.ctrl or key.meta or key.alt { return }
-    if key.key == "Tab" and writing.press_tab(key.shift) { key.prevent_default() }
-    if key.key == "Escape" { writing.step_out() }
+    if key.key == "Tab" {
+      if press_tab(key.shift) { key.prevent_default() }
+    } else if not (@list.is_showing and @list.press(key)) and key.key == "Escape" {
+      writing.step_out()
+    }
+  }
+
+  fn press_tab(is_backward: Bool) -> Bool {
+    if is_backward or not @list.is_showing { return writing.press_tab(is_backward) }
+    @list.pick(@list.active else return writing.press_tab(false))
+    true
   }
 
   <div class="paper">
@@ -24,11 +54,26 @@ pub view Paper() {
       placeholder="Start writing, or type an abbreviation and then a space."
       value={writing.text}
       on.mount={document.on_selectionchange(_ => writing.note_selection())}
+      aria-autocomplete="list"
+      aria-controls={@list.id}
+      aria-activedescendant={@list.active_id}
+      on.focus={offer()}
+      on.click={offer()}
+      on.blur={@list.close()}
       on.keydown={press(event)}
       on.beforeinput={writing.note_selection()}
       on.input={writing.take_input(value, event.is_composing)}
       on.compositionend={writing.take_input(value, false)}
     ></textarea>
+    <combobox.Listbox
+      list={@list}
+      key={writing.current.active else -1}
+      anchor={:element(".paper .active")}
+      popup_label="Options"
+      popup_class="options"
+    >
+      view row(option) { {option} }
+    </combobox.Listbox>
   </div>
 }
 

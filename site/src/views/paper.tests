@@ -1,4 +1,4 @@
-import test_tabs { css }
+import test_tabs { css, role }
 import ./steps { keys, open_empty_draft, signature }
 
 with test_tabs
@@ -67,4 +67,27 @@ test "Tab leaves the pad when there's no blank to go to" {
   expect tab.is_focused("Draft")
   keys(tab, "⇥")
   expect not tab.is_focused("Draft")
+}
+
+test "a choice lists its options, and picking one moves on" {
+  tab = open_empty_draft()
+  keys(tab, "ooo ")
+  expect tab.texts(role(:option)) == ["on holiday", "at a conference", "out of the office"]
+  keys(tab, "↓\nSam")
+  expect tab.count(role(:option)) == 0
+  expect tab.texts(css(".paper mark")) == ["at a conference", "Monday, March 8, 2027", "Sam", "Sam"]
+
+  keys(tab, "⇤⇥⇤")
+  expect tab.texts(css(".paper .active")) == ["at a conference"]
+  tab.click(role(:option, "out of the office"))
+  keys(tab, "Jo")
+  expect tab.texts(css(".paper mark")) == ["out of the office", "Monday, March 8, 2027", "Jo", "Jo"]
+}
+
+test "Tab takes a choice's first option, unless other words have been typed" {
+  (typed, expected) = each(("", "on holiday"), ("off sick", "off sick"))
+  tab = open_empty_draft()
+  keys(tab, "ooo {typed}⇥")
+  expect tab.texts(css(".paper mark"))[0] == expected
+  expect tab.texts(css(".paper .active")) == ["[Colleague]"]
 }
