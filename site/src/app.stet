@@ -1,4 +1,5 @@
 import site
+import widgets/toasts
 import ./views/write { WriteScreen }
 
 const config = site.Config { base: "./", render: :in_browser }
@@ -9,5 +10,6 @@ view Page() {
       <h1><span class="logo" aria-hidden="true">"”"</span>"Ditto"</h1>
     </header>
     <main><WriteScreen/></main>
+    <toasts.ToastList/>
   </div>
 }

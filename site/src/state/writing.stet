@@ -1,5 +1,6 @@
 // The draft that's open, and what each event in its textarea does.
 import ../pad/change
+import ../pad/history { History }
 import ../pad/pad { Pad }
 import ../pad/trigger { Trigger }
 import ../snippets/snippet { Snippet }
@@ -7,6 +8,7 @@ import ./shelf
 import ./text_field
 
 pub var current = Pad {}
+pub var steps = History()
 
 // The textarea's text while an input method is composing a word. Changing it then would break the
 // word off, so the pad catches up afterward.
@@ -27,8 +29,9 @@ pub fn take_input(after: Str, is_composing: Bool) {
 
   caret = text_field.selection("pad", after)?.to else after.size
   made = change.between(@current.document.text(), @current.selection, after, caret)
-  found = @ready
+  (before, found) = (@current, @ready)
   @current.apply(made)
+  @steps.record_edit(before, made, @current)
   if found is some(abbreviation) and made.ends_word() { expand(abbreviation) }
   show()
 }
@@ -46,6 +49,7 @@ pub fn press_tab(is_backward: Bool) -> Bool {
 }
 
 pub fn choose(option: Str) {
+  @steps.record(@current)
   @current.fill(option)
   _ = @current.go_forward()
   show()
@@ -57,12 +61,24 @@ pub fn step_out() {
 }
 
 pub fn insert(snippet: Snippet) {
+  @steps.record(@current)
   @current.insert(shelf.passage_for(snippet.parts, Clock.now()))
   show()
 }
 
 fn expand(found: Trigger) {
+  @steps.record(@current)
   @current.expand(found.span, shelf.passage_for(found.snippet.parts, Clock.now()))
+}
+
+pub fn undo() {
+  @steps.undo(edit @current)
+  show()
+}
+
+pub fn redo() {
+  @steps.redo(edit @current)
+  show()
 }
 
 fn show() {

@@ -2,6 +2,7 @@
 // Its colors are on layers behind it, which hold the same text in clear ink.
 import browser
 import widgets/combobox
+import widgets/shortcuts
 import ../state/writing
 import ./wording { Wording }
 
@@ -28,7 +29,7 @@ pub view Paper() {
 
   fn press(key: KeyEvent) {
     writing.note_selection()
-    if key.ctrl or key.meta or key.alt { return }
+    if key.ctrl or key.meta or key.alt { return run_shortcut(key) }
     if key.key == "Tab" {
       if press_tab(key.shift) { key.prevent_default() }
     } else if not (@list.is_showing and @list.press(key)) and key.key == "Escape" {
@@ -61,7 +62,7 @@ pub view Paper() {
       on.click={offer()}
       on.blur={@list.close()}
       on.keydown={press(event)}
-      on.beforeinput={writing.note_selection()}
+      on.beforeinput={before_input(event)}
       on.input={writing.take_input(value, event.is_composing)}
       on.compositionend={writing.take_input(value, false)}
     ></textarea>
@@ -75,6 +76,27 @@ pub view Paper() {
       view row(option) { {option} }
     </combobox.Listbox>
   </div>
+}
+
+fn run_shortcut(key: KeyEvent) {
+  match shortcuts.keys_of(key) else return {
+    "mod+z" => writing.undo()
+    "mod+shift+z" | "mod+y" => writing.redo()
+    else => return
+  }
+
+  key.prevent_default()
+}
+
+// Undo can also come from the browser's menu, or from shaking a phone.
+fn before_input(event: TextEvent) {
+  match event.input_type {
+    "historyUndo" => writing.undo()
+    "historyRedo" => writing.redo()
+    else => return writing.note_selection()
+  }
+
+  event.prevent_default()
 }
 
 // Marks an abbreviation that's ready to expand, and the caret, so that it can be kept in sight.

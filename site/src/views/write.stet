@@ -2,10 +2,12 @@ import ../state/shelf
 import ../state/writing
 import ./hint { Hint }
 import ./paper { Paper }
+import ./toolbar { Toolbar }
 
 pub view WriteScreen() {
   <div class="write">
     <section class="sheet-frame" aria-label="Writing pad">
+      <Toolbar/>
       <div class="scroller"><Paper/></div>
       <Hint/>
     </section>

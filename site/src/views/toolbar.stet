@@ -1,0 +1,44 @@
+import icons { Icon }
+import widgets/toasts
+import ../state/writing
+
+pub view Toolbar() {
+  <header class="tools">
+    <span class="muted">{writing.text.words().list().size.with_noun("word", "words")}</span>
+    <button
+      class="ghost icon small"
+      aria-label="Undo"
+      disabled={not writing.steps.can_undo()}
+      on.click={writing.undo()}
+    >
+      <Icon name={icons.undo_2}/>
+    </button>
+    <button
+      class="ghost icon small"
+      aria-label="Redo"
+      disabled={not writing.steps.can_redo()}
+      on.click={writing.redo()}
+    >
+      <Icon name={icons.redo_2}/>
+    </button>
+    <button class="primary small" disabled={writing.text.is_empty()} on.click={copy_draft()}>
+      <Icon name={icons.clipboard}/>"Copy"
+    </button>
+  </header>
+}
+
+action copy_draft() {
+  skip if running
+
+  waiting = writing.current.document.unfilled().size
+  if not await Clipboard.write(writing.text) {
+    toasts.show("This browser wouldn’t copy it. Select the text and copy that.", kind: :error)
+  } else if waiting > 0 {
+    toasts.show(
+      "Copied, with {waiting.with_noun("blank", "blanks")} still to fill.",
+      kind: :warning,
+    )
+  } else {
+    toasts.show("Copied.", kind: :success)
+  }
+}

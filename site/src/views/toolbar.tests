@@ -1,0 +1,40 @@
+import test_tabs { css }
+import ./steps { keys, open_empty_draft, signature }
+
+with test_tabs
+
+test "undoing an expansion gives back the word that was typed" {
+  tab = open_empty_draft()
+  expect tab.is_disabled("Undo")
+  keys(tab, "my sig ")
+  expect tab.value("Draft") == "my {signature} " and tab.is_visible("10 words")
+  tab.press("ctrl+z")
+  keys(tab, "file")
+  expect tab.value("Draft") == "my sig file" and tab.is_visible("3 words")
+}
+
+test "undo and redo go a word at a time, in every linked blank" {
+  tab = open_empty_draft()
+  keys(tab, "inv Ann Lee⌫⌫")
+  for name in ["Ann Lee", "Ann", "[Name]"] {
+    tab.click("Undo")
+    expect tab.texts(css(".paper .linked")) == [name, name]
+  }
+
+  tab.press("ctrl+shift+z")
+  tab.click("Redo")
+  keys(tab, "s")
+  expect tab.texts(css(".paper .linked")) == ["Ann Lees", "Ann Lees"] and tab.is_disabled("Redo")
+}
+
+test "copying warns of blanks that are still to be filled" {
+  tab = open_empty_draft()
+  expect tab.is_disabled("Copy")
+  keys(tab, "inv Ann⇥⌫")
+  tab.click("Copy")
+  expect tab.is_visible("Copied, with 2 blanks still to fill.")
+  tab.focus("Draft")
+  keys(tab, "7⇥$9")
+  tab.click("Copy")
+  expect tab.is_visible("Copied.") and tab.copied() == tab.value("Draft")
+}
