@@ -1,12 +1,17 @@
 // The draft that's open, and what each event in its textarea does.
+import page
+import widgets/toasts
 import ../pad/change
+import ../pad/document { Document }
 import ../pad/history { History }
 import ../pad/pad { Pad }
 import ../pad/trigger { Trigger }
 import ../snippets/snippet { Snippet }
+import ./drafts
 import ./shelf
 import ./text_field
 
+pub var draft_id: Text? = none  // It's none until the drafts have loaded.
 pub var current = Pad {}
 pub var steps = History()
 
@@ -16,6 +21,46 @@ var composing: Text? = none
 
 pub live text = @composing else @current.document.text()
 pub live ready = if @composing is none { @current.trigger(shelf.library) } else { none }
+
+live saved = drafts.all.get(@draft_id else "")?.document else Document {}
+
+task open_first {
+  await until not drafts.is_loading
+  open_newest()
+}
+
+task follow_other_tabs {
+  restart on @saved
+  if @saved != @current.document { load() }
+}
+
+pub fn open(id: Str) {
+  @draft_id = id
+  load()
+  save_and_show()
+}
+
+pub fn open_new() { open(page.uuid()) }
+
+fn open_newest() { open(drafts.newest_first.first() else page.uuid()) }
+
+fn load() {
+  (@current, @steps, @composing) = (Pad.open(@saved), History(), none)
+  update_field()
+}
+
+pub action delete_draft() {
+  overlap if running
+
+  id = copy (@draft_id else return)
+  draft = copy (drafts.all.get(id) else return)
+  drafts.remove(id)
+  open_newest()
+  if await toasts.show_with_button("Deleted “{draft.title()}”.", "Restore") {
+    drafts.put(id, draft)
+    open(id)
+  }
+}
 
 pub fn note_selection() {
   if @composing is none and text_field.selection("pad", @text) is some(selection) {
@@ -33,7 +78,7 @@ pub fn take_input(after: Str, is_composing: Bool) {
   @current.apply(made)
   @steps.record_edit(before, made, @current)
   if found is some(abbreviation) and made.ends_word() { expand(abbreviation) }
-  show()
+  save_and_show()
 }
 
 // Returns false if the pad has no use for the key, which then moves the focus as usual.
@@ -44,7 +89,7 @@ pub fn press_tab(is_backward: Bool) -> Bool {
     return false
   }
 
-  show()
+  save_and_show()
   true
 }
 
@@ -52,18 +97,18 @@ pub fn choose(option: Str) {
   @steps.record(@current)
   @current.fill(option)
   _ = @current.go_forward()
-  show()
+  save_and_show()
 }
 
 pub fn step_out() {
   @current.step_out()
-  show()
+  save_and_show()
 }
 
 pub fn insert(snippet: Snippet) {
   @steps.record(@current)
   @current.insert(shelf.passage_for(snippet.parts, Clock.now()))
-  show()
+  save_and_show()
 }
 
 fn expand(found: Trigger) {
@@ -73,16 +118,20 @@ fn expand(found: Trigger) {
 
 pub fn undo() {
   @steps.undo(edit @current)
-  show()
+  save_and_show()
 }
 
 pub fn redo() {
   @steps.redo(edit @current)
-  show()
+  save_and_show()
 }
 
-fn show() {
-  text_field.show("pad", @text, @current.selection)
+pub fn update_field() { text_field.show("pad", @text, @current.selection) }
+
+// Every change to the pad ends here.
+fn save_and_show() {
+  drafts.save(@draft_id else return, @current.document)
+  update_field()
   Window.focus("pad")
   Window.scroll_into_view("caret")
 }

@@ -54,7 +54,7 @@ pub view Paper() {
       autofocus
       placeholder="Start writing, or type an abbreviation and then a space."
       value={writing.text}
-      on.mount={document.on_selectionchange(_ => writing.note_selection())}
+      on.mount={connect()}
       aria-autocomplete="list"
       aria-controls={@list.id}
       aria-activedescendant={@list.active_id}
@@ -76,6 +76,11 @@ pub view Paper() {
       view row(option) { {option} }
     </combobox.Listbox>
   </div>
+}
+
+fn connect() {
+  writing.update_field()
+  document.on_selectionchange(_ => writing.note_selection())
 }
 
 fn run_shortcut(key: KeyEvent) {

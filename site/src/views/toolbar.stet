@@ -21,6 +21,14 @@ pub view Toolbar() {
     >
       <Icon name={icons.redo_2}/>
     </button>
+    <button
+      class="ghost icon small"
+      aria-label="Delete draft"
+      disabled={writing.current.document.pieces.is_empty()}
+      on.click={writing.delete_draft()}
+    >
+      <Icon name={icons.trash}/>
+    </button>
     <button class="primary small" disabled={writing.text.is_empty()} on.click={copy_draft()}>
       <Icon name={icons.clipboard}/>"Copy"
     </button>

@@ -1,11 +1,13 @@
 import ../state/shelf
 import ../state/writing
+import ./draft_list { DraftList }
 import ./hint { Hint }
 import ./paper { Paper }
 import ./toolbar { Toolbar }
 
 pub view WriteScreen() {
   <div class="write">
+    <DraftList/>
     <section class="sheet-frame" aria-label="Writing pad">
       <Toolbar/>
       <div class="scroller"><Paper/></div>

@@ -1,0 +1,52 @@
+import test_tabs { css, open_tab, wait }
+import ./steps { keys, open_empty_draft }
+
+with test_tabs
+
+test "drafts are listed newest first, and an empty one isn't kept" {
+  tab = open_empty_draft()
+  keys(tab, "Dear Al,\n\none\ntwo")
+  wait(1m)
+  tab.click("New draft")
+  tab.click("New draft")
+  keys(tab, "Memo")
+  expect tab.texts(css(".drafts strong")) == ["Memo", "Dear Al"]
+  expect tab.is_visible(css(".drafts span", text: "one two"))
+
+  wait(1m)
+  tab.click("Open Dear Al")
+  tab.press("ctrl+z")
+  keys(tab, "!")
+  expect tab.value("Draft") == "Dear Al,\n\none\ntwo!"
+  expect tab.texts(css(".drafts strong")) == ["Dear Al", "Memo"]
+}
+
+test "a half-filled passage carries on after a reload, still linked" {
+  tab = open_empty_draft()
+  keys(tab, "inv Ann")
+  tab.reload()
+  keys(tab, "42⇤Bo")
+  expect tab.texts(css(".paper mark")) == ["Bo", "42", "[Amount]", "March 15, 2027", "42", "Bo"]
+}
+
+test "deleting a draft can be undone" {
+  tab = open_empty_draft()
+  keys(tab, "Keep me")
+  tab.click("Delete draft")
+  expect tab.value("Draft") == "" and tab.count(css(".drafts li")) == 0
+  tab.click("Restore")
+  tab.reload()
+  expect tab.value("Draft") == "Keep me"
+}
+
+test "two tabs can take turns at one draft" {
+  first = open_empty_draft()
+  keys(first, "one")
+  second = open_tab("/")
+  keys(second, " two")
+  wait(1s)
+  first.press("ctrl+z")
+  keys(first, " three")
+  wait(1s)
+  expect first.value("Draft") == "one two three" and second.value("Draft") == "one two three"
+}
