@@ -17,6 +17,7 @@ kbd { border-radius: 4px; background: var(--page) }
 
 .app { display: grid; grid-template: auto minmax(0, 1fr) / minmax(0, 1fr); height: 100dvh }
 .app > main { overflow-y: auto }
+.app [role=tabpanel] { height: 100%; margin: 0; padding: 0; outline-offset: -2px }
 
 .top { display: grid; grid-template-columns: 1fr auto 1fr; align-items: center; gap: 1rem; padding: .75rem 1.5rem }
 .top h1 { display: flex; align-items: center; gap: .55rem; margin: 0; font: 700 1.45rem var(--font-writing) }
@@ -32,6 +33,20 @@ kbd { border-radius: 4px; background: var(--page) }
   line-height: 2.9rem;
   text-align: center;
 }
+
+.screen { display: grid; grid-template-columns: minmax(0, 1fr); gap: 1.25rem; max-width: 74rem; margin-inline: auto; padding: 1.25rem clamp(.75rem, 3vw, 1.5rem) 3rem }
+.screen > header { display: flex; flex-wrap: wrap; align-items: end; justify-content: space-between; gap: 1rem }
+.screen h2 { font: 700 1.75rem var(--font-writing) }
+
+@media (max-width: 40rem) {
+  .top { grid-template-columns: auto auto; justify-content: space-between; padding: .5rem .75rem }
+}
+
+/* Parts that several screens use */
+
+.leaf { border: 1px solid var(--border); border-radius: 14px; background: var(--page); box-shadow: var(--lift) }
+
+.passage { margin: 0; font: 1rem / 1.65 var(--font-writing); overflow-wrap: anywhere; white-space: pre-wrap; word-spacing: .08em }
 
 .abbreviation {
   padding: .1rem .45rem;

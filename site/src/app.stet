@@ -1,6 +1,9 @@
 import site
+import widgets/tabs
 import widgets/toasts
+import ./state/screens { Screen }
 import ./state/writing
+import ./views/snippet_list { SnippetsScreen }
 import ./views/write { WriteScreen }
 
 const config = site.Config { base: "./", render: :in_browser }
@@ -8,10 +11,26 @@ const config = site.Config { base: "./", render: :in_browser }
 view Page() {
   <div class="app">
     <header class="top">
-      <h1><span class="logo" aria-hidden="true">"”"</span>"Ditto"</h1>
+      <h1>
+        <span class="logo" aria-hidden="true">"”"</span><span class="wide-only">"Ditto"</span>
+      </h1>
+      <tabs.Tabs
+        id="screens"
+        aria-label="Screens"
+        items={Screen.all}
+        selected={screens.showing}
+        on.select={screens.show(value)}
+      >
+        view label(screen) { {screen.label} }
+      </tabs.Tabs>
     </header>
     <main>
-      if writing.draft_id is not none { <WriteScreen/> }
+      <tabs.Panel id="screens">
+        match screens.showing {
+          :write => if writing.draft_id is not none { <WriteScreen/> }
+          :snippets => <SnippetsScreen/>
+        }
+      </tabs.Panel>
     </main>
     <toasts.ToastList/>
   </div>

@@ -2,9 +2,12 @@
 import locale
 import storage
 import time { Date }
+import widgets/toasts
 import ../pad/document { Document }
 import ../pad/passage
 import ../snippets/dates { DateRule }
+import ../snippets/library { Refusal }
+import ../snippets/snippet { Snippet }
 import ../snippets/starters { starter_library }
 import ../snippets/template { Part }
 
@@ -28,5 +31,22 @@ fn show_date(rule: DateRule, today: Date) -> Text {
     :weekday => locale.date(date, :weekday)
     :month => locale.date(date, :month_and_year)
     :iso => "{date}"
+  }
+}
+
+pub fn save(snippet: Snippet, replacing: Text? = none) fails Refusal {
+  @saved.change(it => it.save(snippet, replacing: replacing))
+}
+
+pub action delete(snippet: Snippet) {
+  overlap if running
+
+  name = snippet.abbreviation
+  @saved.change(it => it.remove(name)) catch refusal {
+    return toasts.show("“{name}” wasn’t deleted. {refusal.message()}", kind: :error)
+  }
+
+  if await toasts.show_with_button("Deleted “{name}”.", "Restore") {
+    save(snippet) catch refusal { toasts.show(refusal.message(), kind: :error) }
   }
 }

@@ -51,7 +51,6 @@ pub view Paper() {
     <textarea
       id="pad"
       aria-label="Draft"
-      autofocus
       placeholder="Start writing, or type an abbreviation and then a space."
       value={writing.text}
       on.mount={connect()}

@@ -5,6 +5,12 @@ pub const signature = "Kind regards,\nMaya Lindqvist\nCustomer Care, Alder & Fin
 
 pub fn open_empty_draft() -> BrowserTab { open_tab("/") }
 
+pub fn open_snippets() -> BrowserTab {
+  tab = open_empty_draft()
+  tab.click("Snippets")
+  tab
+}
+
 // Types wherever the focus is. ⇥ is Tab, ⇤ is Shift+Tab, ⌫ is Backspace and ⎋ is Escape.
 pub fn keys(tab: BrowserTab, typed: Str) {
   for key in typed.chars {

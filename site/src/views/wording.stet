@@ -1,4 +1,6 @@
 import ../pad/document { Document }
+import ../snippets/template { Part }
+import ../state/shelf
 
 // A text with its blanks marked. Those that are linked share a color.
 pub view Wording(document: Document, active: Int? = none) {
@@ -18,4 +20,11 @@ pub view Wording(document: Document, active: Int? = none) {
       {piece.text(document.fields)}
     }
   }
+}
+
+// A snippet as it would expand today.
+pub view Preview(parts: [Part]) {
+  var now = Clock.now()
+
+  <p class="passage"><Wording document={shelf.passage_for(parts, @now)}/></p>
 }

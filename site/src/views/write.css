@@ -13,10 +13,6 @@
   grid-area: sheet;
   min-width: 0;
   overflow: hidden;
-  border: 1px solid var(--border);
-  border-radius: 14px;
-  background: var(--page);
-  box-shadow: var(--lift);
 }
 
 .sheet-frame:focus-within { border-color: color-mix(in srgb, var(--ring) 45%, var(--border)) }

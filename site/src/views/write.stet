@@ -8,7 +8,7 @@ import ./toolbar { Toolbar }
 pub view WriteScreen() {
   <div class="write">
     <DraftList/>
-    <section class="sheet-frame" aria-label="Writing pad">
+    <section class="sheet-frame leaf" aria-label="Writing pad">
       <Toolbar/>
       <div class="scroller"><Paper/></div>
       <Hint/>
