@@ -1,8 +1,11 @@
 import site
+import widgets/dialog
 import widgets/tabs
 import widgets/toasts
+import ./state/editing
 import ./state/screens { Screen }
 import ./state/writing
+import ./views/editor { SnippetEditor }
 import ./views/snippet_list { SnippetsScreen }
 import ./views/write { WriteScreen }
 
@@ -32,6 +35,8 @@ view Page() {
         }
       </tabs.Panel>
     </main>
+    if editing.opened is some(entry) { <SnippetEditor start={entry}/> }
+    <dialog.ConfirmDialog/>
     <toasts.ToastList/>
   </div>
 }

@@ -21,6 +21,12 @@ pub fn Pad.open(document: Document) -> Pad {
 
 pub fn Pad.active_field(self) -> read Field? { @document.field_at(try @active) }
 
+// What the person has selected. A blank that Tab has selected doesn't count.
+pub fn Pad.selected_text(self) -> Text? {
+  if @selection.is_empty() or @active is not none { return none }
+  @document.text()[@selection.from..@selection.to]
+}
+
 // Notes where the person has put the caret.
 pub fn Pad.select(edit self, selection: Span) {
   if selection == @selection { return }

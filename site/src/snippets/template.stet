@@ -98,3 +98,14 @@ pub fn Mistake.message(self) -> Text {
       "“\{{inside}}” isn’t a date. Try \{@today + 3 days}, \{@next Friday} or \{@end of month}."
   }
 }
+
+// `wanted`, with a number after it if that's needed to keep it from being linked to one of `taken`.
+pub fn unused_label(wanted: Str, taken: [Text]) -> Text {
+  var label: Text = wanted, number = 1
+  while taken.any(other => unicode.equals_no_case(other, label)) {
+    number += 1
+    label = "{wanted} {number}"
+  }
+
+  label
+}

@@ -1,7 +1,9 @@
 import icons { Icon }
 import text_search
+import ../snippets/entry { Entry }
 import ../snippets/snippet { Snippet }
 import ../snippets/template { source_of }
+import ../state/editing
 import ../state/screens
 import ../state/shelf
 import ../state/writing
@@ -26,6 +28,9 @@ pub view SnippetsScreen() {
           placeholder="Search"
           value={edit @search}
         />
+        <button class="primary" on.click={editing.open(Entry {})}>
+          <Icon name={icons.plus}/>"New snippet"
+        </button>
       </div>
     </header>
     if @found.is_empty() {
@@ -52,6 +57,13 @@ view Card(snippet: Snippet) {
     <header>
       <code class="abbreviation">{snippet.abbreviation}</code>
       <h3>{snippet.name()}</h3>
+      <button
+        class="ghost icon small"
+        aria-label="Edit {snippet.abbreviation}"
+        on.click={editing.open(Entry.for_editing(snippet))}
+      >
+        <Icon name={icons.pencil}/>
+      </button>
       <button
         class="ghost icon small"
         aria-label="Delete {snippet.abbreviation}"

@@ -11,6 +11,12 @@ pub fn open_snippets() -> BrowserTab {
   tab
 }
 
+pub fn write_snippet(tab: BrowserTab, abbreviation: Str, source: Str) {
+  tab.click("New snippet")
+  tab.type("Abbreviation", abbreviation)
+  tab.paste("Text", source)
+}
+
 // Types wherever the focus is. ⇥ is Tab, ⇤ is Shift+Tab, ⌫ is Backspace and ⎋ is Escape.
 pub fn keys(tab: BrowserTab, typed: Str) {
   for key in typed.chars {

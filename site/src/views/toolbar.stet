@@ -1,10 +1,22 @@
 import icons { Icon }
 import widgets/toasts
+import ../snippets/entry { Entry }
+import ../snippets/template { source_of }
+import ../state/editing
 import ../state/writing
 
 pub view Toolbar() {
   <header class="tools">
     <span class="muted">{writing.text.words().list().size.with_noun("word", "words")}</span>
+    if writing.current.selected_text() is some(selected) {
+      <button
+        class="ghost small"
+        aria-label="Make a snippet"
+        on.click={editing.open(Entry { source: source_of([:wording(selected)]) })}
+      >
+        <Icon name={icons.scissors}/><span class="wide-only">"Make a snippet"</span>
+      </button>
+    }
     <button
       class="ghost icon small"
       aria-label="Undo"

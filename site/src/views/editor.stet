@@ -1,0 +1,104 @@
+import icons { Icon }
+import widgets/dialog
+import widgets/toasts
+import ../snippets/entry { Entry }
+import ../state/editing
+import ../state/shelf
+import ./wording { Preview }
+
+pub view SnippetEditor(start: Entry) {
+  var entry = start
+  var has_tried = false
+  live problem = @entry.problem(shelf.library)
+  live heading = if start.replacing is none { "New snippet" } else { "Edit snippet" }
+
+  // If it can't be saved, the reason is on show in the preview's place.
+  fn save() {
+    @has_tried = true
+    snippet = @entry.to_snippet(shelf.library) catch _ { return Window.scroll_into_view("outcome") }
+    shelf.save(snippet, replacing: start.replacing) catch refusal {
+      return toasts.show(refusal.message(), kind: :error)
+    }
+
+    editing.close()
+    toasts.show("Saved. Type “{snippet.abbreviation}” and a space to use it.", kind: :success)
+  }
+
+  action cancel() {
+    skip if running
+
+    if @entry == start
+        or await dialog.confirm(
+          "Discard your changes?",
+          accept: "Discard",
+          decline: "Keep editing",
+          is_destructive: true,
+        ) {
+      editing.close()
+    }
+  }
+
+  <dialog.Dialog class="editor" aria-label={@heading} on.close={cancel()}>
+    <form on.submit={save()}>
+      <h2>{@heading}</h2>
+      <div class="fields">
+        <label>
+          "Abbreviation"
+          <input
+            autofocus
+            autocomplete="off"
+            autocapitalize="off"
+            spellcheck="false"
+            value={edit @entry.abbreviation}
+          />
+        </label>
+        <label>
+          "Title" <input autocomplete="off" placeholder="Optional" value={edit @entry.title}/>
+        </label>
+        <label class="full">
+          "Text"
+          <textarea
+            id="source"
+            required
+            placeholder={`Dear {Name}, …`}
+            value={edit @entry.source}
+          ></textarea>
+        </label>
+      </div>
+      <div id="outcome" class="outcome">
+        match @problem {
+          some(:refused(:includes_itself(chain))) => <LoopDiagram chain={chain}/>
+          some(problem) if problem != :no_abbreviation or @has_tried => <p
+            class="alert danger"
+            role="alert"
+          >
+            {problem.message()}
+          </p>
+          else => {
+            <h3>"Today it expands to"</h3>
+            <Preview parts={@entry.parts()}/>
+          }
+        }
+      </div>
+      <footer>
+        <button type="button" on.click={cancel()}>"Cancel"</button>
+        <button class="primary">"Save snippet"</button>
+      </footer>
+    </form>
+  </dialog.Dialog>
+}
+
+view LoopDiagram(chain: [Text]) {
+  <div class="loop" role="alert">
+    <strong>"A snippet can’t include itself"</strong>
+    <ol>
+      for step, abbreviation in chain key step {
+        <li>
+          if step > 0 { <small><Icon name={icons.arrow_down}/>"includes "</small> }
+          <code class="abbreviation">{abbreviation}</code>
+        </li>
+      }
+    </ol>
+    <p>"It would never finish expanding. Take out one of these links to save it."</p>
+  </div>
+}
