@@ -4,6 +4,7 @@ import widgets/toasts
 import ../snippets/entry { Entry }
 import ../state/editing
 import ../state/shelf
+import ./insert_bar { InsertBar }
 import ./wording { Preview }
 
 pub view SnippetEditor(start: Entry) {
@@ -64,6 +65,7 @@ pub view SnippetEditor(start: Entry) {
             value={edit @entry.source}
           ></textarea>
         </label>
+        <div class="full"><InsertBar entry={edit @entry}/></div>
       </div>
       <div id="outcome" class="outcome">
         match @problem {

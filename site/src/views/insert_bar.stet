@@ -1,0 +1,68 @@
+// Buttons that write a snippet's braces, so that nobody has to learn them first.
+import icons { Icon }
+import widgets/menus { Menu, MenuItem }
+import ../snippets/entry { Entry }
+import ../snippets/template { unused_label }
+import ../span { Span }
+import ../state/shelf
+import ../state/text_field
+
+table SampleDate | label: Str             | source: Str {
+  today          | "Today"                | `{@today}`
+  workdays       | "In 3 workdays"        | `{@today + 3 workdays}`
+  weeks          | "In 2 weeks"           | `{@today + 2 weeks}`
+  friday         | "Next Friday, in full" | `{@next Friday as full}`
+  month_end      | "End of the month"     | `{@end of month}`
+  weekday        | "Tomorrow’s weekday"   | `{@tomorrow as weekday}`
+  last_month     | "Last month"           | `{@today - 1 month as month}`
+  digits         | "Today, in digits"     | `{@today as short}`
+}
+
+pub view InsertBar(edit entry: Entry) {
+  // The part that's `to_select` is left ready to be typed over.
+  fn insert(before: Str, to_select: Str = "", after: Str = "") {
+    source = copy @entry.source
+    at = text_field.selection("source", source) else Span.at(source.size)
+    @entry.source = source[..at.from] + before + to_select + after + source[at.to..]
+    from = at.from + before.size
+    text_field.show("source", @entry.source, Span { from, to: from + to_select.size })
+    Window.focus("source")
+  }
+
+  <div class="row" role="group" aria-label="Insert">
+    <Menu class="small">
+      view label() { <Icon name={icons.text_cursor_input}/>"Blank" }
+      <MenuItem
+        on.click={insert(`{`, to_select: unused_label("Name", @entry.labels()), after: "}")}
+      >
+        "A new blank"
+      </MenuItem>
+      for name in @entry.labels() {
+        <MenuItem on.click={insert("\{{name}}")}>"Linked to {name}"</MenuItem>
+      }
+    </Menu>
+    <button
+      type="button"
+      class="small"
+      on.click={insert(
+        `{`,
+        to_select: unused_label("Choice", @entry.labels()),
+        after: ": this | that}",
+      )}
+    >
+      <Icon name={icons.list}/>"Choice"
+    </button>
+    <Menu class="small">
+      view label() { <Icon name={icons.calendar}/>"Date" }
+      for date in SampleDate.all {
+        <MenuItem on.click={insert(date.source)}>{date.label}</MenuItem>
+      }
+    </Menu>
+    <Menu class="small" disabled={shelf.by_abbreviation.is_empty()}>
+      view label() { <Icon name={icons.layers}/>"Snippet" }
+      for snippet in shelf.by_abbreviation {
+        <MenuItem on.click={insert("\{>{snippet.abbreviation}}")}>{snippet.name()}</MenuItem>
+      }
+    </Menu>
+  </div>
+}
