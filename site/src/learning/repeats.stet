@@ -1,0 +1,75 @@
+// Finds the long phrases that come up more than once.
+import ./alignment { Column }
+import ./tidying { tidy, word_count }
+import ./tokens { Token }
+
+// A phrase counts as long if this many of its words are the same every time.
+pub const min_words = 8
+
+// The search starts wherever this many tokens in a row are repeated.
+const seed_size = 4
+
+pub data Repeat { columns: List<Column>, words_saved: Int }
+
+// The most useful comes first, and no two of them overlap.
+pub fn find(tokens: [Token]) -> List<Repeat> {
+  var found = List<Repeat>(), is_free = List.filled(tokens.size, true)
+  loop {
+    // One that loses some text to a better one gets another chance, with what's left.
+    round = candidates(tokens, is_free).sorted_by(it => -it.words_saved)
+    if round.is_empty() { return found.sorted_by(it => -it.words_saved) }
+    for repeat in round {
+      covered = repeat.positions()
+      if not covered.all(at => is_free[at]) { continue }
+      for at in covered { is_free[at] = false }
+      found.push(repeat)
+    }
+  }
+}
+
+fn candidates(tokens: [Token], is_free: [Bool]) -> List<Repeat> {
+  var found = List<Repeat>(), reached = Set<Column>()
+  for seed in seeds(tokens, is_free) {
+    if reached.has(seed) { continue }
+    grown = alignment.grow(tokens, is_free, seed)
+    for column in grown { reached.add(column) }
+
+    columns = tidy(tokens, grown)
+    words = word_count(tokens, columns)
+    if words >= min_words {
+      found.push(Repeat { columns, words_saved: words * (seed.size - 1) })
+    }
+  }
+
+  found
+}
+
+fn seeds(tokens: [Token], is_free: [Bool]) -> List<Column> {
+  var places = Map<List<Int>, Column>()
+  for at in 0..=tokens.size - seed_size {
+    run = tokens[at..at + seed_size]
+    if is_free[at..at + seed_size].has(false) or run[0].source != run[seed_size - 1].source {
+      continue
+    }
+
+    edit seen = places.get_or_insert(run.map(token => token.spelling), [])
+    if at >= (seen.last() else -seed_size) + seed_size { seen.push(at) }
+  }
+
+  places.values().filter(column => column.size > 1)
+}
+
+fn Repeat.positions(self) -> List<Int> {
+  var positions = List<Int>()
+  for row, first in @columns[0] {
+    for at in first..=@columns[@columns.size - 1][row] { positions.push(at) }
+  }
+
+  positions
+}
+
+// The whole of one of the passages.
+pub fn Repeat.passage(self, row: Int, tokens: [Token], texts: [Text]) -> Text {
+  (first, last) = (tokens[@columns[0][row]], tokens[@columns[@columns.size - 1][row]])
+  texts[first.source][first.span.from..last.span.to]
+}
