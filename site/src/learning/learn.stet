@@ -1,0 +1,92 @@
+// Turns repeated phrases into proposed snippets.
+import unicode
+import ../snippets/template { Blank, Part, add_wording, can_be_option, unused_label }
+import ./alignment { Column, widest_gap }
+import ./labels
+import ./proposal { Example, Proposal }
+import ./repeats { Repeat }
+import ./tokens { Token, tokenize }
+
+const max_options = 5
+
+// A stretch of a draft that was written by hand.
+pub data Source { draft_id: Text, text: Text }
+
+pub fn propose(sources: [Source]) -> List<Proposal> {
+  texts = sources.map(source => source.text)
+  tokens = tokenize(texts)
+  repeats.find(tokens).filter_map(repeat => {
+    pattern = pattern_of(repeat, tokens, texts)
+    examples = List.filled_by(repeat.columns[0].size, row => Example {
+      draft_id: sources[tokens[repeat.columns[0][row]].source].draft_id,
+      text: repeat.passage(row, tokens, texts),
+      values: Map.of_pairs(pattern.labels.map((values, label) => (label, values[row]))),
+    })
+
+    Proposal.checked(pattern.parts, examples)
+  })
+}
+
+// `labels` has each blank's label, under what the passages had in it. So places that varied
+// together get one label, and are linked.
+data Pattern { parts: List<Part> = [], labels: Map<List<Text>, Text> = Map() }
+
+fn pattern_of(repeat: Repeat, tokens: [Token], texts: [Text]) -> Pattern {
+  var pattern = Pattern {}
+  for index, column in repeat.columns {
+    if index > 0 {
+      pattern.add_gap(repeat.columns[index - 1], column, tokens, texts)
+    }
+
+    token = tokens[column[0]]
+    add_wording(edit pattern.parts, texts[token.source][token.span.from..token.span.to])
+  }
+
+  pattern
+}
+
+fn Pattern.add_gap(edit self, left: Column, right: Column, tokens: [Token], texts: [Text]) {
+  if widest_gap(left, right) > 0 {
+    gaps = List.filled_by(left.size, row => {
+      (first, last) = (tokens[left[row]], tokens[right[row] - 1])
+      "{texts[first.source][first.span.to..last.span.to]}"
+    })
+
+    // The blank starts after whatever space all the passages have there.
+    var space = unicode.split_prefix_where(gaps[0], c => c.is_space()).0
+    for gap in gaps { space = space.common_prefix(gap) }
+    add_wording(edit @parts, space)
+    @add_blank(gaps.map(gap => "{gap[space.size..]}"))
+  }
+
+  add_wording(edit @parts, space_before(right[0], tokens, texts))
+}
+
+fn Pattern.add_blank(edit self, values: List<Text>) {
+  if @labels.get(values) is some(label) { return @parts.push(:blank(Blank { label })) }
+
+  guess = labels.guess(values, if @parts.last() is some(:wording(text)) { text } else { "" })
+  label = unused_label(guess, @labels.values())
+  @labels[values] = label
+  @parts.push(:blank(Blank {
+    label,
+    options: if guess is "Detail" | "Day" { options_among(values) } else { [] },
+  }))
+}
+
+// A few values that keep coming back make a choice.
+fn options_among(values: [Text]) -> List<Text> {
+  var options = List<Text>()
+  for value in values { options.push_unique(value) }
+  is_choice =
+    2 <= options.size <= max_options and options.size < values.size and options.all(can_be_option)
+  if is_choice {
+    options.sorted_by(option => -values.count(value => value == option))
+  } else {
+    []
+  }
+}
+
+fn space_before(at: Int, tokens: [Token], texts: [Text]) -> Text {
+  texts[tokens[at].source][tokens[at - 1].span.to..tokens[at].span.from]
+}

@@ -1,0 +1,93 @@
+fn proposals(texts: [Text]) -> List<Proposal> {
+  propose(List.filled_by(texts.size, i => Source { draft_id: "draft {i}", text: texts[i] }))
+}
+
+fn learned(texts: [Text]) -> List<Text> { proposals(texts).map(it => template.source_of(it.parts)) }
+
+fn letter(name: Str, order: Str, way: Str, last: Str) -> Text {
+  "Hi {name},\nWe sent order {order} by {way} this morning. Enjoy it, {last}!"
+}
+
+test "what varied becomes a blank, and what varied together is linked" {
+  texts = [
+    "Nothing here", letter("Ann", "A-1", "post", "Ann"), letter("Bo Li", "B-2", "van", "Bo Li"),
+  ]
+  expect learned(texts) == [letter(`{Name}`, `{Order}`, `{Detail}`, `{Name}`)]
+  expect proposals(texts)[0].examples.map(it => it.draft_id) == ["draft 1", "draft 2"]
+}
+
+test "places that differ even once aren't linked, and values that recur make a choice" {
+  expect learned([
+    letter("Ann", "1", "post", "Ann"), letter("Bo", "2", "van", "Bo"),
+    letter("Cy", "3", "van", "Di"),
+  ]) == [letter(`{Name}`, `{Order}`, `{Detail: van | post}`, `{Name 2}`)]
+}
+
+test "blanks are named for what they held" {
+  expect learned([
+    "Please pay $5 by March 3, or ring on Monday at 9:30, or write to a@x.org within 5 days.",
+    "Please pay €1,200.50 by March 19, or ring on Friday at 2pm, or write to b@y.org within 14 days.",
+  ])
+    == [
+      `Please pay {Amount} by {Date}, or ring on {Day} at {Time}, or write to {Email} within {Number} days.`,
+    ]
+}
+
+test "a blank keeps a space that only some passages have before it" {
+  texts: List<Text> = [
+    "It was left there today,, and the key is in it.",
+    "It was left there today, and the key is in it.",
+  ]
+  expect learned(texts) == [`It was left there today,{Detail} the key is in it.`]
+}
+
+table Scrap | text: Str {
+  nothing   | ""
+  name      | "Zoë"
+  article   | "the"
+  month     | "May"
+  brace     | `{x|y}`
+  comma     | ","
+  stop      | "."
+  line      | "\n"
+  time      | "9:30"
+}
+
+type Edit = swap(u8, Scrap) | add(u8, Scrap) | attach(u8, Scrap)
+
+fn edited(edits: [Edit]) -> Text {
+  var words = "Dear Al,\nThe \{red} box is at the desk. It was left at 1:15 today in May, and the key is in it.".split(
+    ' '
+  )
+    .list()
+    .map(it => "{it}")
+  for change in edits.first_items(5) {
+    match change {
+      :swap(at, scrap) => words[at % words.size] = scrap.text
+      :add(at, scrap) => words.insert(at % words.size, scrap.text)
+      :attach(at, scrap) => words[at % words.size] += scrap.text
+    }
+  }
+
+  words.join(" ")
+}
+
+// Proposal.checked would hide a fault here by dropping the proposal.
+test "every repeat becomes a snippet that survives the editor" (a: [Edit], b: [Edit], c: [Edit]) {
+  texts = [edited(a), "{edited(b)}\n{edited(c)}"]
+  found = proposals(texts)
+  expect found.size == repeats.find(tokenize(texts)).size
+  for proposal in found {
+    saved = template.parse(template.source_of(proposal.parts))
+    for example in proposal.examples {
+      text = saved
+        .map(part => match part {
+          :wording(wording) => wording
+          :blank(blank) => example.values[blank.label]
+          else => panic("only wording and blanks are learned")
+        })
+        .join("")
+      expect text == example.text and texts.any(it => it.contains(text))
+    }
+  }
+}
