@@ -4,9 +4,11 @@ import widgets/tabs
 import widgets/toasts
 import ./state/editing
 import ./state/screens { Screen }
+import ./state/suggestions
 import ./state/writing
 import ./views/editor { SnippetEditor }
 import ./views/snippet_list { SnippetsScreen }
+import ./views/suggestion_list { SuggestionsScreen }
 import ./views/write { WriteScreen }
 
 const config = site.Config { base: "./", render: :in_browser }
@@ -24,7 +26,12 @@ view Page() {
         selected={screens.showing}
         on.select={screens.show(value)}
       >
-        view label(screen) { {screen.label} }
+        view label(screen) {
+          {screen.label}
+          if screen == :suggestions and not suggestions.offered.is_empty() {
+            <span class="badge primary">"{suggestions.offered.size}"</span>
+          }
+        }
       </tabs.Tabs>
     </header>
     <main>
@@ -32,6 +39,7 @@ view Page() {
         match screens.showing {
           :write => if writing.draft_id is not none { <WriteScreen/> }
           :snippets => <SnippetsScreen/>
+          :suggestions => <SuggestionsScreen/>
         }
       </tabs.Panel>
     </main>

@@ -1,6 +1,7 @@
 pub table Screen | label: Str {
   write          | "Write"
   snippets       | "Snippets"
+  suggestions    | "Suggestions"
 }
 
 pub var showing = Screen.write
