@@ -2,7 +2,7 @@ import json { Json }
 import unicode
 import ./document { Document }
 
-pub data Draft { document: Document, edited: Moment }
+pub data Draft { document: Document, edited: Moment, is_example: Bool = false }
 Draft is Json
 
 // A draft goes by its first line.

@@ -7,10 +7,11 @@ live saved = storage.records<Draft>("drafts")
 
 pub live all = @saved.all
 pub live newest_first = @all.keys().sorted_by(id => @all[id].edited).reversed()
+pub live example_ids = @all.keys().filter(id => @all[id].is_example)
 pub live is_loading = @saved.is_loading
 pub live cannot_save = @saved.is_unavailable or @saved.has_failed
 
-// A draft with nothing in it isn't kept.
+// A draft with nothing in it isn't kept, and an example that's been changed is no longer one.
 pub fn save(id: Str, document: Document) {
   if document == (@all.get(id)?.document else Document {}) { return }
   if document.pieces.is_empty() {

@@ -11,6 +11,7 @@ import ../snippets/template { Part, source_of }
 import ./drafts
 import ./editing
 import ./shelf
+import ./writing
 
 const typing_pause = 600ms
 
@@ -29,6 +30,9 @@ live unsaved = @found.filter(it => not is_among(it, @saved_prints))
 
 pub live offered = @unsaved.filter(it => not is_among(it, @dismissed_prints))
 pub live dismissed_count = @unsaved.size - @offered.size
+
+pub live for_open_draft =
+  @offered.first_where(offer => offer.examples.any(it => writing.draft_id == it.draft_id))
 
 task search {
   run while not drafts.is_loading

@@ -10,6 +10,7 @@ import ../snippets/snippet { Snippet }
 import ./drafts
 import ./shelf
 import ./text_field
+import ./welcome
 
 pub var draft_id: Text? = none  // It's none until the drafts have loaded.
 pub var current = Pad {}
@@ -26,6 +27,7 @@ live saved = drafts.all.get(@draft_id else "")?.document else Document {}
 
 task open_first {
   await until not drafts.is_loading
+  welcome.add_examples_once()
   open_newest()
 }
 
@@ -60,6 +62,11 @@ pub action delete_draft() {
     drafts.put(id, draft)
     open(id)
   }
+}
+
+pub fn remove_examples() {
+  for id in drafts.example_ids { drafts.remove(id) }
+  if @saved != @current.document { open_newest() }
 }
 
 pub fn note_selection() {

@@ -18,6 +18,11 @@ pub view DraftList() {
         if drafts.all.get(id) is some(draft) { <Row id={id} draft={draft}/> }
       }
     </ul>
+    if not drafts.example_ids.is_empty() {
+      <button class="ghost small" on.click={writing.remove_examples()}>
+        "Remove the examples"
+      </button>
+    }
   </nav>
 }
 
@@ -31,7 +36,9 @@ view Row(id: Str, draft: Draft) {
     >
       <strong>{draft.title()}</strong>
       <span>{draft.excerpt()}</span>
-      <small><RelativeTime at={draft.edited} is_past={true}/></small>
+      <small>
+        if draft.is_example { "Example" } else { <RelativeTime at={draft.edited} is_past={true}/> }
+      </small>
     </button>
   </li>
 }

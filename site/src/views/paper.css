@@ -1,7 +1,7 @@
 .paper { position: relative; display: grid; grid-template-columns: minmax(0, 1fr); min-height: 100% }
 
 /* The layers and the textarea have to wrap their text in exactly the same way. */
-.layer, textarea {
+.paper :global(.layer), textarea {
   grid-area: 1 / 1;
   margin: 0;
   padding: 1.75rem clamp(1.1rem, 4vw, 3.25rem) 3rem;
@@ -17,8 +17,6 @@
   white-space: pre-wrap;
   word-spacing: .08em;
 }
-
-.layer { color: transparent; forced-color-adjust: none; pointer-events: none; user-select: none }
 
 textarea {
   position: absolute;
@@ -37,6 +35,3 @@ textarea {
 }
 
 textarea::selection { background: color-mix(in srgb, var(--ring) 22%, transparent) }
-
-#caret { scroll-margin: 3rem }
-.ready { border-radius: 3px; background: var(--selected); box-shadow: 0 0 0 2px var(--selected), 0 2px 0 2px var(--ring) }

@@ -1,10 +1,9 @@
 // The pad is a real textarea, so spelling, dictation and screen readers work as they do anywhere.
-// Its colors are on layers behind it, which hold the same text in clear ink.
 import browser
 import widgets/combobox
 import widgets/shortcuts
 import ../state/writing
-import ./wording { Wording }
+import ./layers { Layers }
 
 pub view Paper() {
   live options = writing.current.active_field()?.options else []
@@ -44,10 +43,7 @@ pub view Paper() {
   }
 
   <div class="paper">
-    <div class="layer" aria-hidden="true">
-      <Wording document={writing.current.document} active={writing.current.active}/>
-    </div>
-    <CaretLayer/>
+    <Layers/>
     <textarea
       id="pad"
       aria-label="Draft"
@@ -101,18 +97,4 @@ fn before_input(event: TextEvent) {
   }
 
   event.prevent_default()
-}
-
-// Marks an abbreviation that's ready to expand, and the caret, so that it can be kept in sight.
-view CaretLayer() {
-  text = writing.text
-  head = text.first_bytes(writing.ready?.span.from else writing.current.selection.to)
-  end = writing.ready?.span.to else head.size
-
-  <div class="layer" aria-hidden="true">
-    {head}
-    <span id="caret" class.ready={writing.ready is not none}>{text[head.size..end]}</span>
-    // A last line that's empty would take no room without this.
-    "{text[end..]}\n"
-  </div>
 }

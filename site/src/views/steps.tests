@@ -1,9 +1,14 @@
 // Steps that the page tests share.
-import test_tabs { BrowserTab, open_tab }
+import test_tabs { BrowserTab, open_blank_tab }
 
 pub const signature = "Kind regards,\nMaya Lindqvist\nCustomer Care, Alder & Finch"
 
-pub fn open_empty_draft() -> BrowserTab { open_tab("/") }
+pub fn open_empty_draft() -> BrowserTab {
+  tab = open_blank_tab()
+  tab.store(:local, "has_visited", "true")
+  tab.visit("/")
+  tab
+}
 
 pub fn open_snippets() -> BrowserTab {
   tab = open_empty_draft()

@@ -2,6 +2,7 @@ import ../state/shelf
 import ../state/writing
 import ./draft_list { DraftList }
 import ./hint { Hint }
+import ./nudge { Nudge }
 import ./paper { Paper }
 import ./toolbar { Toolbar }
 
@@ -45,5 +46,6 @@ view Abbreviations() {
         </li>
       }
     </ul>
+    <Nudge/>
   </aside>
 }

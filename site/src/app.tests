@@ -1,0 +1,41 @@
+import test_tabs { css, open_tab, wait }
+import ./views/steps { keys }
+
+with test_tabs
+
+test "a first visit opens on a passage that's waiting for its next blank" {
+  tab = open_tab("/")
+  keys(tab, "costs")
+  expect tab.texts(css(".paper .linked")) == ["costs", "costs"]
+  wait(1s)
+  expect tab.is_visible("2 passages keep coming up in your drafts.")
+  tab.click("Take a look")
+  expect tab.texts(css(".proposed mark")) == [
+    "[Detail]", "[Amount]", "[Order]", "[Detail 2]", "[Detail]", "[Name]", "[Day]", "[Time]",
+    "[Name 2]", "[Day]",
+  ]
+}
+
+test "repeated wording is underlined in the pad until it has a shortcut" {
+  tab = open_tab("/")
+  wait(1s)
+  tab.click("Open Hi Wen")
+  expect tab.is_visible("You’ve written the underlined wording 2 times.")
+  [underlined] = tab.texts(css(".repeated")) else panic("one passage should be underlined")
+  expect underlined.starts_with("Hi Wen, Your visitor") and underlined.ends_with("on Friday!")
+  tab.click("Give it a shortcut")
+  tab.click("Save snippet")
+  expect tab.count(css(".repeated")) == 0
+  expect tab.is_visible("1 passage keeps coming up in your drafts.")
+}
+
+test "removing the examples spares one that's been written in, and they don't come back" {
+  tab = open_tab("/")
+  keys(tab, "costs")
+  tab.click("Open Hi Wen")
+  tab.click("Remove the examples")
+  expect tab.value("Draft").contains("to go over costs?")
+  tab.click("Delete draft")
+  tab.reload()
+  expect tab.count(css(".drafts li")) == 0
+}
