@@ -48,6 +48,8 @@ kbd { border-radius: 4px; background: var(--page) }
 
 .passage { margin: 0; font: 1rem / 1.65 var(--font-writing); overflow-wrap: anywhere; white-space: pre-wrap; word-spacing: .08em }
 
+.passage .choice.unfilled::after { content: "▾"; margin-inline: .1em; font-family: var(--font-sans) }
+
 .abbreviation {
   padding: .1rem .45rem;
   border: 1px solid color-mix(in srgb, var(--primary-text) 30%, transparent);
@@ -61,3 +63,5 @@ kbd { border-radius: 4px; background: var(--page) }
 }
 
 .floating-panel.options { min-width: 12rem }
+.options [role=option] { font: 1.05rem / 1.5 var(--font-writing) }
+.options [aria-selected=true] { background: var(--selected); color: var(--primary-text) }

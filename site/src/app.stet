@@ -34,7 +34,7 @@ view Page() {
         }
       </tabs.Tabs>
     </header>
-    <main>
+    <main id="main">
       <tabs.Panel id="screens">
         match screens.showing {
           :write => if writing.draft_id is not none { <WriteScreen/> }

@@ -39,3 +39,18 @@ test "removing the examples spares one that's been written in, and they don't co
   tab.reload()
   expect tab.count(css(".drafts li")) == 0
 }
+
+test "every screen fits a phone" {
+  tab = open_tab("/")
+  tab.resize(360, 740)
+  wait(1s)
+  for screen in Screen.all {
+    tab.click(css("[role=tab]", showing: screen.label))
+    expect not tab.overflows_horizontally(css("html, main, .tools, .hint"))
+  }
+}
+
+test "nothing that's done at random makes the page panic" {
+  set_time_limit(120s)
+  open_tab("/").run_random_steps(120)
+}

@@ -6,4 +6,7 @@ pub table Screen | label: Str {
 
 pub var showing = Screen.write
 
-pub fn show(screen: Screen) { @showing = screen }
+pub fn show(screen: Screen) {
+  @showing = screen
+  Window.scroll("main", 0, 0)
+}

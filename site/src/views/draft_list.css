@@ -1,5 +1,7 @@
 .drafts { display: flex; flex-direction: column; flex-wrap: nowrap; align-items: stretch; gap: .75rem; grid-area: drafts; min-height: 0; padding-top: .4rem }
 .drafts > button { flex: none }
+.drafts > button:first-child:not(:hover) { box-shadow: inset 0 0 0 1px var(--border); background: var(--page) }
+.drafts > .ghost { color: var(--muted-foreground) }
 p { margin: 0; font-size: .875rem }
 
 ul { display: grid; grid-template-columns: minmax(0, 1fr); align-content: start; gap: 2px; margin: 0; padding: 0; overflow-y: auto; list-style: none }

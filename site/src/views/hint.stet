@@ -17,7 +17,12 @@ pub view Hint() {
         if links > 1 {
           <span class="links"><Icon name={icons.link}/>"in {links} places"</span>
         }
+        if not field.options.is_empty() { <span>"Pick one, or type your own"</span> }
         <span class="wide-only"><kbd>"Tab"</kbd>" next "<kbd>"Esc"</kbd>" step out"</span>
+      } else if @waiting > 0 {
+        "Click a blank to fill it in."
+      } else {
+        "Type an abbreviation, then a space."
       }
     </p>
     if not @document.stops().is_empty() {

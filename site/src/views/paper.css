@@ -34,4 +34,7 @@ textarea {
   resize: none;
 }
 
-textarea::selection { background: color-mix(in srgb, var(--ring) 22%, transparent) }
+textarea::selection { background: color-mix(in srgb, var(--ring) 22%, transparent); color: var(--foreground) }
+
+/* Whatever is typed replaces a placeholder, so its outline says enough. */
+.paper:has(:global(.active.unfilled)) textarea::selection { background: transparent }

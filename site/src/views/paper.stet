@@ -18,7 +18,7 @@ pub view Paper() {
   )
 
   task offer_options {
-    restart on writing.current.active, @options
+    restart on writing.current.active, writing.current.selection, @options
     offer()
   }
 
@@ -54,7 +54,6 @@ pub view Paper() {
       aria-controls={@list.id}
       aria-activedescendant={@list.active_id}
       on.focus={offer()}
-      on.click={offer()}
       on.blur={@list.close()}
       on.keydown={press(event)}
       on.beforeinput={before_input(event)}

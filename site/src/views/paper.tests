@@ -73,6 +73,7 @@ test "a choice lists its options, and picking one moves on" {
   tab = open_empty_draft()
   keys(tab, "ooo ")
   expect tab.texts(role(:option)) == ["on holiday", "at a conference", "out of the office"]
+  expect tab.texts(css(".options [aria-selected=true]")) == ["on holiday"]
   keys(tab, "↓\nSam")
   expect tab.count(role(:option)) == 0
   expect tab.texts(css(".paper mark")) == ["at a conference", "Monday, March 8, 2027", "Sam", "Sam"]

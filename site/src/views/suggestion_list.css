@@ -12,3 +12,4 @@ h4 { display: flex; align-items: center; gap: .4rem; margin: 0; color: var(--pri
 
 .sources { max-height: 7rem; margin: -3px; padding: 3px; overflow-y: auto }
 .sources span { max-width: 11rem; overflow: hidden; text-overflow: ellipsis; white-space: nowrap }
+.sources [aria-pressed=true] { background: var(--selected); box-shadow: inset 0 0 0 1.5px var(--ring); color: var(--primary-text) }

@@ -9,6 +9,7 @@ pub view Wording(document: Document, active: Int? = none) {
       <mark
         class="blank tint-{number % 6 + 1}"
         class.date={field.is_date}
+        class.choice={not field.options.is_empty()}
         class.unfilled={field.value is none}
         class.emptied={field.value == ""}
         class.active={active == index}
