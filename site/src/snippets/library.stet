@@ -78,6 +78,14 @@ fn rename_includes(edit snippets: List<Snippet>, from: Str, to: Str) {
   }
 }
 
+// Adds all of these or none, in the place of any that have the same abbreviations.
+pub fn Library.merge(edit self, added: [Snippet]) fails Refusal {
+  claim if fails { identical(self, old self) }
+
+  kept = @snippets.filter(own => not added.any(it => it.abbreviation == own.abbreviation))
+  self = Library.from_snippets(added + kept)
+}
+
 pub fn Library.remove(edit self, abbreviation: Str) fails Refusal {
   claim if fails { identical(self, old self) }
 

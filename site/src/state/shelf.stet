@@ -38,6 +38,8 @@ pub fn save(snippet: Snippet, replacing: Text? = none) fails Refusal {
   @saved.change(it => it.save(snippet, replacing: replacing))
 }
 
+pub fn merge(snippets: List<Snippet>) fails Refusal { @saved.change(it => it.merge(snippets)) }
+
 pub action delete(snippet: Snippet) {
   overlap if running
 

@@ -7,6 +7,7 @@ import ../state/editing
 import ../state/screens
 import ../state/shelf
 import ../state/writing
+import ./backup_buttons { BackupButtons }
 import ./wording { Preview }
 
 pub view SnippetsScreen() {
@@ -28,6 +29,7 @@ pub view SnippetsScreen() {
           placeholder="Search"
           value={edit @search}
         />
+        <BackupButtons/>
         <button class="primary" on.click={editing.open(Entry {})}>
           <Icon name={icons.plus}/>"New snippet"
         </button>
