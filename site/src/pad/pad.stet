@@ -58,6 +58,14 @@ pub fn Pad.apply(edit self, change: Change) {
   @rest_at(change.span.from + change.typed.size)
 }
 
+// The document with this text in its place, and nothing passed on to linked blanks.
+pub fn Pad.overtyped(self, text: Str) -> Document {
+  made = change.between(@document.text(), @selection, text, 0)
+  var document = copy @document
+  document.overwrite(made.span, made.typed)
+  document
+}
+
 // Returns false if the change isn't this blank's to take.
 fn Pad.edit_blank(edit self, index: Int, change: Change) -> Bool {
   blank = @document.span_of(index)

@@ -97,6 +97,14 @@ test "a snippet that's picked goes after the passage that's being filled in" {
   expect pad.document.text() == "Hi Ann, [Day]. Bye Ann! 1[B]/1"
 }
 
+test "while a word is being composed, the other blanks keep their places" {
+  var pad = Pad {}
+  pad.press("hi ")
+  shown = pad.overtyped("Hi やま, [Day]. Bye [Name]!")
+  expect shown.text() == "Hi やま, [Day]. Bye [Name]!"
+  expect shown.stops().map(stop => shown.span_of(stop).from) == [11, 22]
+}
+
 table Keys | text: Str {
   letter   | "é"
   line     | "\n"

@@ -23,6 +23,13 @@ var composing: Text? = none
 pub live text = @composing else @current.document.text()
 pub live ready = if @composing is none { @current.trigger(shelf.library) } else { none }
 
+// The document as the textarea has it, so that the colors stay in place while a word is composed.
+pub live shown = if @composing is some(after) {
+  @current.overtyped(after)
+} else {
+  @current.document
+}
+
 live saved = drafts.all.get(@draft_id else "")?.document else Document {}
 
 task open_first {

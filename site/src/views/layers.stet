@@ -5,7 +5,10 @@ import ./wording { Wording }
 
 pub view Layers() {
   <div class="layer" aria-hidden="true">
-    <Wording document={writing.current.document} active={writing.current.active}/>
+    <Wording
+      document={writing.shown}
+      active={if writing.shown == writing.current.document { writing.current.active } else { none }}
+    />
   </div>
   <RepeatLayer/>
   <CaretLayer/>
