@@ -144,6 +144,7 @@ pub fn update_field() { text_field.show("pad", @text, @current.selection) }
 
 // Every change to the pad ends here.
 fn save_and_show() {
+  @composing = none
   drafts.save(@draft_id else return, @current.document)
   update_field()
   Window.focus("pad")

@@ -6,6 +6,7 @@ import ../state/writing
 import ./layers { Layers }
 
 pub view Paper() {
+  var has_focus = false
   live options = writing.current.active_field()?.options else []
   live chosen = writing.current.active_field()?.value
 
@@ -18,12 +19,8 @@ pub view Paper() {
   )
 
   task offer_options {
-    restart on writing.current.active, writing.current.selection, @options
-    offer()
-  }
-
-  fn offer() {
-    if @options.is_empty() { @list.close() } else { @list.start_over() }
+    restart on writing.current.active, writing.current.selection, @options, @has_focus
+    if @has_focus and not @options.is_empty() { @list.start_over() } else { @list.close() }
   }
 
   fn press(key: KeyEvent) {
@@ -53,8 +50,8 @@ pub view Paper() {
       aria-autocomplete="list"
       aria-controls={@list.id}
       aria-activedescendant={@list.active_id}
-      on.focus={offer()}
-      on.blur={@list.close()}
+      on.focus={@has_focus = true}
+      on.blur={@has_focus = false}
       on.keydown={press(event)}
       on.beforeinput={before_input(event)}
       on.input={writing.take_input(value, event.is_composing)}

@@ -92,3 +92,15 @@ test "Tab takes a choice's first option, unless other words have been typed" {
   expect tab.texts(css(".paper mark"))[0] == expected
   expect tab.texts(css(".paper .active")) == ["[Colleague]"]
 }
+
+test "a choice's list shows only while the pad has the focus" {
+  tab = open_empty_draft()
+  keys(tab, "ooo ")
+  tab.click("Snippets")
+  tab.click("Write")
+  expect tab.count(role(:option)) == 0
+  tab.focus("Draft")
+  expect tab.count(role(:option)) == 3
+  keys(tab, "⎋")
+  expect tab.count(role(:option)) == 0 and tab.texts(css(".paper .active")) == ["[Reason]"]
+}
