@@ -104,3 +104,13 @@ test "a choice's list shows only while the pad has the focus" {
   keys(tab, "⎋")
   expect tab.count(role(:option)) == 0 and tab.texts(css(".paper .active")) == ["[Reason]"]
 }
+
+test "Tab brings a blank that's far away into sight" {
+  tab = open_empty_draft()
+  keys(tab, "inv Al⎋")
+  tab.paste("Draft", "\nmore".repeat(60))
+  for key in ["⇥", "⇤"] {
+    keys(tab, key)
+    expect tab.bounding_box(css(".paper .active")).overlaps(tab.bounding_box(css(".scroller")))
+  }
+}
