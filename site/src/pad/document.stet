@@ -25,17 +25,6 @@ pub proof fn linked_blanks_match(document: Document, first: Int, second: Int, fi
     text.bytes[a.from..a.to] == text.bytes[b.from..b.to]
       and text.bytes[a.from..a.to] == document.pieces[first].text(document.fields).bytes
   }
-
-  piece_is_in_place(document.pieces, document.fields, first)
-  piece_is_in_place(document.pieces, document.fields, second)
-}
-
-proof fn piece_is_in_place(all: [Piece], fields: [Field], index: Int) {
-  require 0 <= index < all.size
-  claim bytes_of(all, fields)
-    == bytes_of(all[..index], fields)
-      + all[index].text(fields).bytes
-      + bytes_of(all[index + 1..], fields)
 }
 
 // The field that a piece shows, if it's a blank.

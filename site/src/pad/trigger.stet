@@ -32,18 +32,9 @@ fn word_before(chars: [Char], caret: Int) -> (Int, Int)? {
   var from = caret, to = caret
   while from > 0 and not is_space(chars[from - 1]) { from -= 1 }
   while to < chars.size and not is_space(chars[to]) { to += 1 }
-  spec (start, end) = (from, to)
-  while from < to and is_among(chars[from], openers) {
-    invariant start <= from <= to and every i in start..from { not unicode.is_word_char(chars[i]) }
+  while from < to and is_among(chars[from], openers) { from += 1 }
 
-    from += 1
-  }
-
-  while from < to and is_among(chars[to - 1], closers) {
-    invariant from <= to <= end and every i in to..end { not unicode.is_word_char(chars[i]) }
-
-    to -= 1
-  }
+  while from < to and is_among(chars[to - 1], closers) { to -= 1 }
 
   if from < to <= caret { (from, to) } else { none }
 }
