@@ -97,6 +97,10 @@ test "a snippet that's picked goes after the passage that's being filled in" {
   expect pad.document.text() == "Hi Ann, [Day]. Bye Ann! 1[B]/1"
 }
 
+test "Tab rests at a passage's end before it goes on to the next" {
+  expect after("hi ⇥⇥ two ⇤⇥?⇥1") == "Hi [Name], [Day]. Bye [Name]!? 1[B]/1"
+}
+
 test "while a word is being composed, the other blanks keep their places" {
   var pad = Pad {}
   pad.press("hi ")

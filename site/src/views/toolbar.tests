@@ -27,6 +27,13 @@ test "undo and redo go a word at a time, in every linked blank" {
   expect tab.texts(css(".paper .linked")) == ["Ann Lees", "Ann Lees"] and tab.is_disabled("Redo")
 }
 
+test "picking an option is a step of its own" {
+  tab = open_empty_draft()
+  keys(tab, "ooo ↓\n")
+  tab.press("ctrl+z")
+  expect tab.texts(css(".paper .active")) == ["[Reason]"]
+}
+
 test "copying warns of blanks that are still to be filled" {
   tab = open_empty_draft()
   expect tab.is_disabled("Copy")
