@@ -5,6 +5,7 @@
   <meta name="viewport" content="width=device-width, initial-scale=1">
   <title>Ditto</title>
   <meta name="description" content="A writing pad that expands abbreviations into passages with linked blanks.">
+  <link rel="icon" href="favicon.svg">
   %SCRIPTS%
   %STYLES%
 </head>
