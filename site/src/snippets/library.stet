@@ -18,17 +18,41 @@ pub type Refusal =
 pub type Library { pub readonly snippets: List<Snippet> }
   // By nesting.order_rules_out_loops, this means that no snippet includes itself.
   claim nesting.is_in_order(@snippets)
+  claim has_distinct_names(@snippets)
+  claim has_all_includes(@snippets)
 
 pub Library is Json
+
+fn has_distinct_names(snippets: [Snippet]) -> Bool {
+  claim result == snippets.all_distinct(snippet => snippet.abbreviation)
+
+  every i in 0..snippets.size {
+    every j in 0..i { snippets[j].abbreviation != snippets[i].abbreviation }
+  }
+}
+
+fn has_all_includes(snippets: [Snippet]) -> Bool {
+  snippets.all(snippet => snippet.parts.all(part => is_known(part, snippets)))
+}
+
+fn is_known(part: Part, snippets: [Snippet]) -> Bool {
+  if part is :include(name) { has_name(snippets, name) } else { true }
+}
+
+fn has_name(snippets: [Snippet], name: Str) -> Bool {
+  snippets.any(snippet => snippet.abbreviation == name)
+}
 
 pub fn Library.new() -> Library { Library { snippets: [] } }
 
 pub fn Library.from_snippets(snippets: [Snippet]) -> Library fails Refusal {
-  var names = Set<Text>()
-  for snippet in snippets {
-    if not names.add(snippet.abbreviation) { fail Refusal.taken(snippet.abbreviation) }
-  }
+  claim if succeeds { is_permutation(result.snippets, snippets) }
+  claim fails Refusal.taken(_) == not has_distinct_names(snippets)
+  claim if fails Refusal.missing(_) { not has_all_includes(snippets) }
+  claim if fails Refusal.includes_itself(chain) { names_a_loop(chain, snippets) }
+  claim never fails Refusal.still_included(_)
 
+  check_names(snippets)
   ordered = nesting.put_in_order(snippets) catch found {
     fail Refusal.includes_itself(found.chain.map(link => "{link.abbreviation}"))
   }
@@ -37,11 +61,43 @@ pub fn Library.from_snippets(snippets: [Snippet]) -> Library fails Refusal {
   Library { snippets: ordered }
 }
 
+spec fn names_a_loop(chain: [Text], snippets: [Snippet]) -> Bool {
+  chain.size >= 2 and chain[0] == chain[chain.size - 1] and every i in 1..chain.size {
+    any link in snippets {
+      link.abbreviation == chain[i - 1] and link.includes(chain[i])
+    }
+  }
+}
+
+fn check_names(snippets: [Snippet]) fails Refusal {
+  claim succeeds == has_distinct_names(snippets)
+  claim if fails refusal { refusal is :taken(name) and has_name(snippets, name) }
+
+  var names = Set<Text>()
+  for i, snippet in snippets {
+    invariant has_distinct_names(snippets[..i])
+    invariant every name: Text { names.has(name) == has_name(snippets[..i], name) }
+
+    if not names.add(snippet.abbreviation) { fail Refusal.taken(snippet.abbreviation) }
+  }
+}
+
 fn check_includes(ordered: [Snippet]) fails Refusal {
+  proved require nesting.is_in_order(ordered)
+  claim if succeeds { has_all_includes(ordered) }
+  claim if fails refusal {
+    refusal is :too_long(_) or (refusal is :missing(_) and not has_all_includes(ordered))
+  }
+
   var sizes = Map<Text, Int>()
-  for snippet in ordered {
+  for i, snippet in ordered {
+    invariant every name: Text { sizes.has(name) == has_name(ordered[..i], name) }
+    invariant every done in ordered[..i] { done.parts.all(part => is_known(part, ordered)) }
+
     var size = snippet.parts.size
-    for part in snippet.parts {
+    for j, part in snippet.parts {
+      invariant every done in snippet.parts[..j] { is_known(done, ordered) }
+
       if part is :include(name) { size += sizes.get(name) else fail Refusal.missing(name) }
     }
 
@@ -51,6 +107,11 @@ fn check_includes(ordered: [Snippet]) fails Refusal {
 }
 
 pub fn Library.find(self, abbreviation: Str) -> read Snippet? {
+  claim if result is some(found) { found.abbreviation == abbreviation and @snippets.has(found) }
+  claim every own in @snippets {
+    if own.abbreviation == abbreviation { result == own }
+  }
+
   @snippets.first_where(snippet => snippet.abbreviation == abbreviation)
 }
 
@@ -61,7 +122,13 @@ pub fn Library.includers_of(self, abbreviation: Str) -> List<Text> {
 // Adds a snippet, or puts it in the place of another. Those that included the other then include
 // it.
 pub fn Library.save(edit self, snippet: Snippet, replacing: Str? = none) fails Refusal {
+  spec others = (old @snippets).filter(other => other.abbreviation != replacing)
   claim if fails { identical(self, old self) }
+  claim if succeeds {
+    @snippets.size == others.size + 1 and every wanted in [snippet] + others {
+      any saved in @snippets { is_renamed(wanted, saved, replacing, snippet.abbreviation) }
+    }
+  }
 
   // With the new snippet first, any loop is shown starting from it.
   var all: List<Snippet> = [snippet]
@@ -70,17 +137,40 @@ pub fn Library.save(edit self, snippet: Snippet, replacing: Str? = none) fails R
   self = Library.from_snippets(all)
 }
 
-fn rename_includes(edit snippets: List<Snippet>, from: Str, to: Str) {
-  for edit snippet in snippets {
-    for edit part in snippet.parts {
-      if part == :include(from) { part = :include(to) }
+// Whether two snippets are the same, except that each include of `from` has become one of `to`.
+pub spec fn is_renamed(before: Snippet, after: Snippet, from: Str?, to: Str) -> Bool {
+  after.abbreviation == before.abbreviation
+    and after.title == before.title
+    and after.parts.size == before.parts.size
+    and every i, part in before.parts {
+      if part is :include(name) and name == from {
+        after.parts[i] is :include(renamed) and renamed == to
+      } else {
+        after.parts[i] == part
+      }
     }
-  }
+}
+
+fn rename_includes(edit snippets: List<Snippet>, from: Str, to: Str) {
+  claim snippets.size == (old snippets).size
+  claim every i, before in old snippets { is_renamed(before, snippets[i], from, to) }
+
+  snippets = snippets.map(snippet => Snippet {
+    ..snippet,
+    parts: snippet.parts.map(part => if part == :include(from) { Part.include(to) } else { part }),
+  })
 }
 
 // Adds all of these or none, in the place of any that have the same abbreviations.
 pub fn Library.merge(edit self, added: [Snippet]) fails Refusal {
   claim if fails { identical(self, old self) }
+  claim if succeeds {
+    every snippet: Snippet {
+      @snippets.has(snippet)
+        == (added.has(snippet)
+          or ((old @snippets).has(snippet) and not has_name(added, snippet.abbreviation)))
+    }
+  }
 
   kept = @snippets.filter(own => not added.any(it => it.abbreviation == own.abbreviation))
   self = Library.from_snippets(added + kept)
@@ -88,10 +178,16 @@ pub fn Library.merge(edit self, added: [Snippet]) fails Refusal {
 
 pub fn Library.remove(edit self, abbreviation: Str) fails Refusal {
   claim if fails { identical(self, old self) }
+  claim fails == (old @snippets).any(it => it.includes(abbreviation))
+  claim if succeeds {
+    @snippets == (old @snippets).filter(it => it.abbreviation != abbreviation)
+  }
 
   includers = @includers_of(abbreviation)
   if not includers.is_empty() { fail Refusal.still_included(includers) }
-  self = Library.from_snippets(@snippets.filter(it => it.abbreviation != abbreviation))
+  if @snippets.find_where(it => it.abbreviation == abbreviation) is some(at) {
+    @snippets.remove(at)
+  }
 }
 
 // The parts, with each snippet that they include written out in its place.

@@ -73,3 +73,70 @@ test "an edit is refused just when it closes a loop" (edits: List<(Name, Name, N
     expect not closes_loop
   }
 }
+
+data Sketch { name: Name, included: Name? }
+type Step = save(Sketch, replacing: Name?) | merge(Sketch, Sketch) | remove(Name)
+
+// `version` tells each snippet from the others that have had its name.
+data Row { sketch: Sketch, version: Int }
+
+fn Row.snippet(self) -> Snippet {
+  source = if @sketch.included is some(other) { "\{>{other.name}}" } else { "" }
+  Snippet { ..snippet_of(@sketch.name.name, "{@version}{source}"), title: "No. {@version}" }
+}
+
+// Each name is used once, and following the includes from any row comes to an end.
+fn is_allowed(rows: [Row]) -> Bool {
+  rows.all(row => {
+    var next = row.sketch.included
+    for _ in Name.all {
+      name = next else break
+      next = (rows.first_where(it => it.sketch.name == name) else return false).sketch.included
+    }
+
+    next is none and rows.count(it => it.sketch.name == row.sketch.name) == 1
+  })
+}
+
+fn rows_after(rows: [Row], step: Step, version: Int) -> List<Row> {
+  match step {
+    :save(sketch, replacing) => {
+      var after = rows.filter(it => it.sketch.name != replacing) + [Row { sketch, version }]
+      for edit row in after {
+        if replacing is not none and row.sketch.included == replacing {
+          row.sketch.included = sketch.name
+        }
+      }
+
+      after
+    }
+    :merge(a, b) => rows.filter(it => it.sketch.name != a.name and it.sketch.name != b.name)
+      + [Row { sketch: a, version }, Row { sketch: b, version }]
+    :remove(name) => rows.filter(it => it.sketch.name != name)
+  }
+}
+
+fn take_step(edit library: Library, step: Step, version: Int) {
+  match step {
+    :save(sketch, replacing) =>
+      library.save((Row { sketch, version }).snippet(), replacing: replacing?.name)
+    :merge(a, b) => library.merge([a, b].map(sketch => (Row { sketch, version }).snippet()))
+    :remove(name) => library.remove(name.name)
+  }
+}
+
+test "a library takes and refuses the same changes as a plain list" (steps: List<Step>) {
+  var library = Library(), rows = List<Row>()
+  for version, step in steps {
+    wanted = rows_after(rows, step, version)
+    if is_allowed(wanted) {
+      take_step(edit library, step, version)
+      rows = wanted
+    } else {
+      expect take_step(edit library, step, version) fails _
+    }
+
+    expect library.snippets.size == rows.size
+    for row in rows { expect library.find(row.sketch.name.name) == row.snippet() }
+  }
+}
