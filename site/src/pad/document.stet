@@ -2,11 +2,14 @@
 import json { Json }
 import ../span { Span }
 import ./pieces { Field, Piece, bytes_of, splice, text_of }
+import ./places { Place, edited, places_of }
 
 pub data Document { pieces: List<Piece> = [], fields: List<Field> = [] }
 Document is Json
 
 pub fn Document.text(self) -> Text { text_of(@pieces, @fields) }
+
+pub spec fn Document.places(self) -> [Place] { places_of(@pieces, @fields, 0) }
 
 pub fn Document.span_of(self, index: Int) -> Span {
   require 0 <= index < @pieces.size
@@ -43,6 +46,12 @@ pub fn Document.overwrite(edit self, span: Span, typed: Str) {
   spec before = (old self).text().bytes
   claim if span.to <= before.size {
     @text().bytes == before[..span.from] + typed.bytes + before[span.to..]
+  }
+
+  // The blanks that it doesn't touch stay linked as they were, unless no text is left at all.
+  claim if span.to <= before.size and not @text().is_empty() {
+    @fields == old @fields
+      and @places() == edited((old self).places(), span.from, span.to, typed.size, [])
   }
 
   @pieces = splice(@pieces, @fields, span, [:typed(typed)])

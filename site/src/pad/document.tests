@@ -49,3 +49,19 @@ test "typing makes one piece" {
   for at in 0..3 { document.overwrite(Span.at(at), "a") }
   expect document.pieces == [:typed("aaa")]
 }
+
+test "an edit that only touches a blank's edge leaves it linked" {
+  var document = note()
+  document.overwrite(Span { from: 9, to: 11 }, " on ")
+  document.overwrite(Span { from: 0, to: 3 }, "")
+  document.fill(0, "Al")
+  document.fill(2, "Monday")
+  expect document.text() == "Al on Monday. Bye Al"
+}
+
+test "erasing all the text leaves no empty blank behind" {
+  var document = note()
+  document.fill(1, "")
+  document.overwrite(Span { from: 0, to: document.text().size }, "")
+  expect document == (Document {})
+}

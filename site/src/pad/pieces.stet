@@ -2,6 +2,7 @@
 // blanks are linked by showing the same one.
 import json { Json }
 import ../span { Span }
+import ./places { edited, places_after, places_before, places_from, places_of }
 
 // Wording that came from a snippet is told apart from what was typed, so that it isn't proposed
 // again.
@@ -43,13 +44,34 @@ pub fn text_of(pieces: [Piece], fields: [Field]) -> Text {
 // wording.
 pub fn splice(pieces: [Piece], fields: [Field], span: Span, inserted: [Piece]) -> List<Piece> {
   spec before = bytes_of(pieces, fields)
+  spec size = bytes_of(inserted, fields).size
   claim if span.to <= before.size {
     bytes_of(result, fields) == before[..span.from] + bytes_of(inserted, fields) + before[span.to..]
+  }
+
+  claim if span.to <= before.size {
+    places_of(result, fields, 0) == edited(
+      places_of(pieces, fields, 0),
+      span.from,
+      span.to,
+      size,
+      places_of(inserted, fields, span.from),
+    )
   }
 
   // An empty blank at either end of the span is kept.
   (head, rest) = split(pieces, fields, span.from, empty_go_first: true)
   (_, tail) = split(rest, fields, span.to - span.from, empty_go_first: false)
+
+  proof places.places_move(rest, fields, 0, span.from)
+  proof places.after_in_two_steps(
+    places_of(pieces, fields, 0),
+    places_of(rest, fields, 0),
+    span.from,
+    span.to,
+  )
+  proof places.places_move(tail, fields, span.to - span.from, span.from)
+  proof places.places_move(tail, fields, span.to, span.from + size - span.to)
   joined(head + inserted + tail, fields)
 }
 
@@ -61,12 +83,30 @@ fn split(
 ) -> (List<Piece>, List<Piece>) {
   claim bytes_of(result.0, fields) + bytes_of(result.1, fields) == bytes_of(pieces, fields)
   claim bytes_of(result.0, fields).size == min(at, bytes_of(pieces, fields).size)
+  spec all = places_of(pieces, fields, 0)
+  claim if empty_go_first { places_of(result.0, fields, 0) == places_before(all, at) }
+  claim if empty_go_first { places_of(result.1, fields, at) == places_after(all, at, at) }
+  claim if not empty_go_first { places_of(result.1, fields, at) == places_from(all, at) }
 
   var left: Int = at
   for i, piece in pieces {
+    spec passed = places_of(pieces[..i], fields, 0)
+
+    invariant all == passed + places_of(pieces[i..], fields, at - left)
+    invariant empty_go_first or places_from(passed, at) == []
     invariant left >= 0 and left + bytes_of(pieces[..i], fields).size == at
 
     text = piece.text(fields)
+    proof places.places_join(pieces[..i], [piece], fields, 0)
+    prove pieces[..i + 1] == pieces[..i] + [piece]
+    prove pieces[i..][1..] == pieces[i + 1..]
+    prove places_before(passed, at) == passed and places_after(passed, at, at) == []
+    spec later = places_of(pieces[i + 1..], fields, at - left + text.size)
+    prove if left < text.size {
+      places_before(later, at) == [] and places_after(later, at, at) == later
+    }
+
+    prove if left <= text.size { places_from(later, at) == later }
     if left == 0 and not (empty_go_first and text.is_empty()) { return (pieces[..i], pieces[i..]) }
     if left < text.size {
       return (
@@ -88,12 +128,18 @@ fn Piece.cut_to(self, text: Str) -> Piece {
 // Runs neighbors of one kind together, so that typing doesn't leave a piece for each key.
 fn joined(pieces: [Piece], fields: [Field]) -> List<Piece> {
   claim bytes_of(result, fields) == bytes_of(pieces, fields)
+  claim places_of(result, fields, 0) == places_of(pieces, fields, 0)
 
   var kept = List<Piece>()
   for i, piece in pieces {
     invariant bytes_of(kept, fields) == bytes_of(pieces[..i], fields)
+    invariant places_of(kept, fields, 0) == places_of(pieces[..i], fields, 0)
 
+    proof places.places_join(pieces[..i], [piece], fields, 0)
+    prove pieces[..i + 1] == pieces[..i] + [piece]
     if kept.last() is some(last) and last.joined_with(piece) is some(both) {
+      proof places.places_join(kept[..kept.size - 1], [last], fields, 0)
+      prove kept == kept[..kept.size - 1] + [last]
       kept.pop()
       kept.push(both)
     } else if piece is :blank(_) or not piece.text(fields).is_empty() {
