@@ -1,11 +1,22 @@
 // A draft's text, with its linked blanks.
 import json { Json }
 import ../span { Span }
-import ./pieces { Field, Piece, bytes_of, splice, text_of }
-import ./places { Place, edited, places_of }
+import ./pieces { Field, Piece, bytes_of, have_fields, splice, text_of }
+import ./places { Place, edited, places_of, relinked }
 
-pub data Document { pieces: List<Piece> = [], fields: List<Field> = [] }
-Document is Json
+pub type Document { pub readonly pieces: List<Piece> = [], pub readonly fields: List<Field> = [] }
+  // A blank without a field would be linked to the next field that's added.
+  claim have_fields(@pieces, @fields)
+
+pub Document is Json
+
+pub fn Document.new() -> Document { Document {} }
+
+pub fn Document.made_of(take pieces: List<Piece>, take fields: List<Field>) -> Document {
+  require have_fields(pieces, fields)
+
+  Document { pieces, fields }
+}
 
 pub fn Document.text(self) -> Text { text_of(@pieces, @fields) }
 
@@ -38,6 +49,22 @@ pub fn Document.field_at(self, index: Int) -> read Field? {
 
 // Fills in a blank, and with it all that are linked to it.
 pub fn Document.fill(edit self, index: Int, value: Str) {
+  require 0 <= index < @pieces.size
+  claim @pieces == old @pieces and @fields.size == (old @fields).size
+  claim every number, before in old @fields {
+    @fields[number]
+      == if @pieces[index] == :blank(number) { Field { ..before, value } } else { before }
+  }
+
+  // Each copy shows the value, and every other piece shows what it did.
+  claim every piece in @pieces {
+    if piece is :blank(_) and piece == @pieces[index] {
+      piece.text(@fields) == value
+    } else {
+      piece.text(@fields) == piece.text(old @fields)
+    }
+  }
+
   if @pieces[index] is :blank(field) { @fields[field].value = value }
 }
 
@@ -60,14 +87,36 @@ pub fn Document.overwrite(edit self, span: Span, typed: Str) {
 
 // Puts in a passage, whose blanks are linked to none that were here. Returns the passage's number.
 pub fn Document.insert(edit self, span: Span, passage: Document) -> Int {
+  spec before = (old self).text().bytes
+  claim if span.to <= before.size {
+    @text().bytes == before[..span.from] + passage.text().bytes + before[span.to..]
+  }
+
+  // The old fields are unchanged, and the passage's come after them.
+  claim result == (old @fields).size and @fields.size == result + passage.fields.size
+  claim @fields[..result] == old @fields
+  claim every number, field in passage.fields {
+    @fields[result + number] == (Field { ..field, passage: result })
+  }
+
+  // So no old blank shares a field with a new one, and each keeps the links that it had.
+  claim every place in (old self).places() { place.field < result }
+  claim if span.to <= before.size {
+    @places() == edited(
+      (old self).places(),
+      span.from,
+      span.to,
+      passage.text().size,
+      relinked(places_of(passage.pieces, passage.fields, span.from), result),
+    )
+  }
+
   first = @fields.size
   @fields.append(passage.fields.map(field => Field { ..field, passage: first }))
-  renumbered = passage.pieces.map(piece => if piece is :blank(field) {
-    Piece.blank(first + field)
-  } else {
-    piece
-  })
+  renumbered = passage.pieces.map(piece => piece.renumbered(first))
 
+  proof places.renumbering(@pieces, old @fields, @pieces, @fields, 0, 0)
+  proof places.renumbering(passage.pieces, passage.fields, renumbered, @fields, first, span.from)
   @pieces = splice(@pieces, @fields, span, renumbered)
   first
 }

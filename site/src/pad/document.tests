@@ -65,3 +65,10 @@ test "erasing all the text leaves no empty blank behind" {
   document.overwrite(Span { from: 0, to: document.text().size }, "")
   expect document == (Document {})
 }
+
+test "a saved document is read back, unless it has a blank with no field" {
+  saved = json.encode(note())
+  expect json.try_decode<Document>(saved) == note()
+  expect json.try_decode<Document>(saved.replace("1", "0")) is not none
+  expect json.try_decode<Document>(saved.replace("1", "2")) is none
+}

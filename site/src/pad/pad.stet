@@ -7,7 +7,7 @@ import ./pieces { Field }
 import ./trigger { Trigger }
 
 pub data Pad {
-  document: Document = Document {},
+  document: Document = Document(),
   selection: Span = Span.at(0),
   // The piece that takes what's typed. A caret at a blank's edge could be in it or beside it.
   active: Int? = none,

@@ -26,7 +26,7 @@ pub fn expand(parts: [Part], library: Library, show_date: fn(DateRule) -> Text) 
     }
   }
 
-  Document { pieces, fields: fields.values().map(with_default) }
+  Document.made_of(pieces, fields.values().map(with_default))
 }
 
 fn with_default(field: Field) -> Field {

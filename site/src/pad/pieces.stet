@@ -28,6 +28,14 @@ pub fn Piece.text(self, fields: [Field]) -> Text {
   }
 }
 
+pub fn Piece.renumbered(self, by: Size) -> Piece {
+  if self is :blank(field) { :blank(field + by) } else { self }
+}
+
+pub fn have_fields(pieces: [Piece], fields: [Field]) -> Bool {
+  pieces.all(piece => if piece is :blank(field) { field < fields.size } else { true })
+}
+
 pub spec fn bytes_of(pieces: [Piece], fields: [Field]) -> [u8] {
   pieces.flat_map(piece => piece.text(fields).bytes)
 }
@@ -59,6 +67,10 @@ pub fn splice(pieces: [Piece], fields: [Field], span: Span, inserted: [Piece]) -
     )
   }
 
+  claim if have_fields(pieces, fields) and have_fields(inserted, fields) {
+    have_fields(result, fields)
+  }
+
   // An empty blank at either end of the span is kept.
   (head, rest) = split(pieces, fields, span.from, empty_go_first: true)
   (_, tail) = split(rest, fields, span.to - span.from, empty_go_first: false)
@@ -87,6 +99,9 @@ fn split(
   claim if empty_go_first { places_of(result.0, fields, 0) == places_before(all, at) }
   claim if empty_go_first { places_of(result.1, fields, at) == places_after(all, at, at) }
   claim if not empty_go_first { places_of(result.1, fields, at) == places_from(all, at) }
+  claim if have_fields(pieces, fields) {
+    have_fields(result.0, fields) and have_fields(result.1, fields)
+  }
 
   var left: Int = at
   for i, piece in pieces {
@@ -129,11 +144,13 @@ fn Piece.cut_to(self, text: Str) -> Piece {
 fn joined(pieces: [Piece], fields: [Field]) -> List<Piece> {
   claim bytes_of(result, fields) == bytes_of(pieces, fields)
   claim places_of(result, fields, 0) == places_of(pieces, fields, 0)
+  claim if have_fields(pieces, fields) { have_fields(result, fields) }
 
   var kept = List<Piece>()
   for i, piece in pieces {
     invariant bytes_of(kept, fields) == bytes_of(pieces[..i], fields)
     invariant places_of(kept, fields, 0) == places_of(pieces[..i], fields, 0)
+    invariant if have_fields(pieces, fields) { have_fields(kept, fields) }
 
     proof places.places_join(pieces[..i], [piece], fields, 0)
     prove pieces[..i + 1] == pieces[..i] + [piece]

@@ -1,5 +1,5 @@
 // Where each blank is in a draft's text. Claims use this to say what an edit does to the links.
-import ./pieces { Field, Piece, bytes_of }
+import ./pieces { Field, Piece, bytes_of, have_fields }
 
 // A stretch of the text, in bytes, and the field that it shows.
 pub spec data Place { field: Int, from: Int, to: Int }
@@ -8,6 +8,10 @@ pub spec data Place { field: Int, from: Int, to: Int }
 pub spec fn places_of(pieces: [Piece], fields: [Field], start: Int) -> [Place] {
   claim every place in result {
     start <= place.from <= place.to <= start + bytes_of(pieces, fields).size
+  }
+
+  claim every place in result {
+    any piece in pieces { piece is :blank(field) and field == place.field }
   }
 
   first = pieces.first() else return []
@@ -24,6 +28,10 @@ pub spec fn edited(places: [Place], from: Int, to: Int, size: Int, added: [Place
 
 pub spec fn moved(places: [Place], by: Int) -> [Place] {
   places.map(place => Place { ..place, from: place.from + by, to: place.to + by })
+}
+
+pub spec fn relinked(places: [Place], by: Int) -> [Place] {
+  places.map(place => Place { ..place, field: place.field + by })
 }
 
 // The blanks that come before an edit that begins at `from`. An empty one that's right there does.
@@ -78,4 +86,43 @@ proof fn from_narrows(places: [Place], from: Int, to: Int) {
   claim places_from(places_after(places, from, from), to) == places_after(places, from, to)
 
   if places.size > 0 { from_narrows(places[..places.size - 1], from, to) }
+}
+
+// Pieces read the same if they and their fields are renumbered together.
+pub proof fn renumbering(
+  pieces: [Piece],
+  fields: [Field],
+  new_pieces: [Piece],
+  new_fields: [Field],
+  by: Size,
+  start: Int,
+) {
+  require have_fields(pieces, fields) and new_pieces.size == pieces.size
+  require every i, piece in pieces {
+    if piece is :blank(field) {
+      new_pieces[i] is :blank(new) and new == field + by
+    } else {
+      new_pieces[i] == piece
+    }
+  }
+
+  require by + fields.size <= new_fields.size
+  require every i, field in fields {
+    new_fields[by + i].label == field.label and new_fields[by + i].value == field.value
+  }
+
+  claim bytes_of(new_pieces, new_fields) == bytes_of(pieces, fields)
+  claim places_of(new_pieces, new_fields, start) == relinked(places_of(pieces, fields, start), by)
+
+  if pieces.size > 0 {
+    prove new_pieces[0].text(new_fields) == pieces[0].text(fields)
+    renumbering(
+      pieces[1..],
+      fields,
+      new_pieces[1..],
+      new_fields,
+      by,
+      start + pieces[0].text(fields).size,
+    )
+  }
 }

@@ -13,7 +13,7 @@ pub live cannot_save = @saved.is_unavailable or @saved.has_failed
 
 // A draft with nothing in it isn't kept, and an example that's been changed is no longer one.
 pub fn save(id: Str, document: Document) {
-  if document == (@all.get(id)?.document else Document {}) { return }
+  if document == (@all.get(id)?.document else Document()) { return }
   if document.pieces.is_empty() {
     remove(id)
   } else {

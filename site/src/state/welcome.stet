@@ -14,7 +14,7 @@ pub fn add_examples_once() {
   if not drafts.all.is_empty() { return }
 
   documents =
-    [half_filled_meeting()] + example_letters.map(text => Document { pieces: [:typed(text)] })
+    [half_filled_meeting()] + example_letters.map(text => Document.made_of([:typed(text)], []))
   for age, document in documents {
     drafts.put("example-{age}", Draft {
       document,

@@ -30,7 +30,7 @@ pub live shown = if @composing is some(after) {
   @current.document
 }
 
-live saved = drafts.all.get(@draft_id else "")?.document else Document {}
+live saved = drafts.all.get(@draft_id else "")?.document else Document()
 
 task open_first {
   await until not drafts.is_loading
