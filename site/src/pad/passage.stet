@@ -1,4 +1,5 @@
 // Turns a snippet into a passage that's ready to fill in.
+import unicode
 import ../snippets/dates { DateRule }
 import ../snippets/library { Library }
 import ../snippets/template { Part }
@@ -8,18 +9,61 @@ import ./pieces { Field, Piece }
 // Blanks with one label are linked, even if they come from different included snippets. So are
 // dates that have the same rule.
 pub fn expand(parts: [Part], library: Library, show_date: fn(DateRule) -> Text) -> Document {
-  var pieces = List<Piece>(), fields = Map<Text, Field>()
-  for part in library.written_out(parts) {
+  claim if library.written_out(parts) returns written { is_passage_of(result, written) }
+
+  link(library.written_out(parts), show_date)
+}
+
+// There's a piece for each part, and two blanks are linked just when they have the same name.
+pub spec fn is_passage_of(passage: Document, parts: [Part]) -> Bool {
+  passage.pieces.size == parts.size
+    and (every i, part in parts { stands_for(passage.pieces[i], passage.fields, part) })
+    and every i, first in parts {
+      every j, second in parts {
+        if first is :blank(a) and second is :blank(b) {
+          (passage.pieces[i] == passage.pieces[j])
+            == (unicode.lower_simple(a.label) == unicode.lower_simple(b.label))
+        }
+      }
+    }
+}
+
+spec fn stands_for(piece: Piece, fields: [Field], part: Part) -> Bool {
+  match part {
+    :wording(text) => piece == :expanded(text)
+    :blank(_) => piece is :blank(at) and at < fields.size and not fields[at].is_date
+    :date(_) => piece is :blank(at) and at < fields.size and fields[at].is_date
+    :include(_) => piece is :expanded(_)
+  }
+}
+
+// What the parts that share a field have in common.
+type Link = blank(Text) | date(Text)
+
+fn link(parts: [Part], show_date: fn(DateRule) -> Text) -> Document {
+  claim is_passage_of(result, parts)
+
+  var pieces = List<Piece>(), fields = Map<Link, Field>()
+  for done, part in parts {
+    invariant pieces.size == done
+    invariant every key, field in fields { field.is_date == (key is :date(_)) }
+    invariant every i in 0..done { stands_for(pieces[i], fields.values(), parts[i]) }
+    invariant every i in 0..done {
+      if parts[i] is :blank(blank) {
+        pieces[i] is :blank(at) and fields.keys()[at] == :blank(blank.link_key())
+      }
+    }
+
     match part {
       :wording(text) => pieces.push(:expanded(text))
       :blank(blank) => {
-        at = fields.position_or_insert(blank.link_key(), Field { label: blank.label })
+        at = fields.position_or_insert(:blank(blank.link_key()), Field { label: blank.label })
         for option in blank.options { fields.value_at(at).options.push_unique(option) }
         pieces.push(:blank(at))
       }
       :date(rule) => {
         date = Field { label: "Date", value: show_date(rule), is_date: true }
-        pieces.push(:blank(fields.position_or_insert(part.source(), date)))
+        pieces.push(:blank(fields.position_or_insert(:date(rule.source()), date)))
       }
       // Only a snippet that doesn't exist is left, and the library refuses to save one of those.
       :include(_) => pieces.push(:expanded(part.source()))

@@ -21,3 +21,26 @@ test "a lone option and a date start out filled, and Tab stops only at the first
   expect passage.text() == "9:00 <today + 1 day> <today>"
   expect passage.stops() == [0] and passage.unfilled() == []
 }
+
+table Label   | written: Str | name: Str {
+  plain       | "Name"       | "name"
+  shouted     | "NAME"       | "name"
+  longer      | "Name 2"     | "name 2"
+  accented    | "Émile"      | "émile"
+  lowered     | "émile"      | "émile"
+  like_a_date | "today"      | "today"
+}
+
+fn source_with(labels: [Label]) -> Text { labels.map(label => "\{{label.written}};").join("") }
+
+test "what's typed at each stop appears wherever that name is" (outer: [Label], inner: [Label]) {
+  library = library_of([("inner", source_with(inner)), ("middle", `{@today}{>inner}`)])
+  var passage = expand(template.parse(source_with(outer) + `{>middle}`), library, _ => "1 May")
+  var names = List<Text>()
+  for label in outer + inner { names.push_unique(label.name) }
+
+  expect passage.stops().size == names.size
+  for i, stop in passage.stops() { passage.fill(stop, names[i]) }
+  expect passage.text()
+    == [outer, inner].map(labels => labels.map(it => "{it.name};").join("")).join("1 May")
+}

@@ -192,6 +192,11 @@ pub fn Library.remove(edit self, abbreviation: Str) fails Refusal {
 
 // The parts, with each snippet that they include written out in its place.
 pub fn Library.written_out(self, parts: [Part]) -> List<Part> {
+  claim if not parts.any(part => part is :include(_)) { result == parts }
+  claim every part in result {
+    if part is :include(name) { not has_name(@snippets, name) }
+  }
+
   parts.flat_map(part => {
     if part is :include(name) and @find(name) is some(inner) {
       @written_out(inner.parts)
