@@ -4,13 +4,60 @@ import ../snippets/library { Library }
 import ../snippets/snippet { Snippet }
 import ../span { Span }
 
+part proofs/trigger
+
 pub data Trigger { span: Span, snippet: Snippet }
 
 // The abbreviation that has just been typed before the caret, if there is one.
 pub fn find(text: Str, caret: Size, library: Library) -> Trigger? {
+  // The bytes that get replaced spell an abbreviation from the library, and aren't in a longer
+  // word.
+  claim if result is some(Trigger { span, snippet }) {
+    span.to <= caret
+      and library.snippets.has(snippet)
+      and text.slice(span.from, span.to) == snippet.abbreviation
+      and stands_alone(
+        text.char_list(),
+        text[..span.from].char_count(),
+        text[..span.to].char_count(),
+      )
+  }
+
+  // An abbreviation that's typed by itself is always found.
+  claim every snippet in library.snippets {
+    if is_typed_alone(text, caret, snippet.abbreviation) {
+      result is some(found) and found.snippet == snippet and found.span.to == caret
+    }
+  }
+
+  prove every snippet in library.snippets {
+    if is_typed_alone(text, caret, snippet.abbreviation) {
+      start = caret - snippet.abbreviation.size
+      is_bare_word(text.char_list(), text[..start].char_count(), text[..caret].char_count())
+        and text.first_chars(text[..start].char_count()).size == start
+        and text.first_chars(text[..caret].char_count()).size == caret
+    }
+  } by {
+    lone_abbreviation_is_bare(text, caret, snippet)
+    count_gives_offset(text, caret - snippet.abbreviation.size)
+    count_gives_offset(text, caret)
+  }
+
   (from, to) = try word_before(text.char_list(), text[..caret].char_count())
   span = Span { from: text.first_chars(from).size, to: text.first_chars(to).size }
+  proof counts_keep_order(text, caret, span.to)
+  proof chars_cut(text, caret)
   Trigger { span, snippet: try library.find(text[span.from..span.to]) }
+}
+
+// Whether `word` ends at the caret, with white space or an end of the text on each side.
+pub spec fn is_typed_alone(text: Str, caret: Int, word: Str) -> Bool {
+  from = caret - word.size
+  text.is_boundary(from)
+    and text.is_boundary(caret)
+    and text.bytes[from..caret] == word.bytes
+    and (from == 0 or text[from - 1] is ' ' | '\n' | '\t')
+    and (caret == text.size or text[caret] is ' ' | '\n' | '\t')
 }
 
 // A word runs from one space to the next, less the brackets, quotes and stops around it. So "sig"
@@ -18,15 +65,13 @@ pub fn find(text: Str, caret: Size, library: Library) -> Trigger? {
 fn word_before(chars: [Char], caret: Int) -> (Int, Int)? {
   require 0 <= caret <= chars.size
 
-  // There's a space between the word and every letter or digit outside it.
-  claim if result is some((from, to)) {
-    0 <= from < to <= caret
-      and (every i in 0..from {
-        if unicode.is_word_char(chars[i]) { has_space(chars, i, from) }
-      })
-      and every i in to..chars.size {
-        if unicode.is_word_char(chars[i]) { has_space(chars, to, i + 1) }
-      }
+  claim if result is some((from, to)) { 0 <= from < to <= caret and stands_alone(chars, from, to) }
+  claim if result is some((_, to)) {
+    every i in to..caret { closers.has(chars[i]) }
+  }
+
+  claim every from in 0..caret {
+    if is_bare_word(chars, from, caret) { result == some((from, caret)) }
   }
 
   var from = caret, to = caret
@@ -37,6 +82,25 @@ fn word_before(chars: [Char], caret: Int) -> (Int, Int)? {
   while from < to and is_among(chars[to - 1], closers) { to -= 1 }
 
   if from < to <= caret { (from, to) } else { none }
+}
+
+// There's a space between the word and every letter or digit outside it.
+spec fn stands_alone(chars: [Char], from: Int, to: Int) -> Bool {
+  every i, c in chars {
+    if unicode.is_word_char(c) {
+      (i >= from or has_space(chars, i, from)) and (i < to or has_space(chars, to, i + 1))
+    }
+  }
+}
+
+// It runs from one space to the next, with no punctuation at either end.
+spec fn is_bare_word(chars: [Char], from: Int, to: Int) -> Bool {
+  0 <= from < to <= chars.size
+    and (from == 0 or is_space(chars[from - 1]))
+    and (to == chars.size or is_space(chars[to]))
+    and not is_among(chars[from], openers)
+    and not is_among(chars[to - 1], closers)
+    and every i in from..to { not is_space(chars[i]) }
 }
 
 spec fn has_space(chars: [Char], from: Int, to: Int) -> Bool {

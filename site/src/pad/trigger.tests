@@ -45,3 +45,13 @@ test "an abbreviation inside a longer word isn't" {
 test "nor is one that's been passed, or spelled another way" {
   expect marked(each("|", "sig |", "Sig|", "ty|", "...|")) is none
 }
+
+test "any bracket, quote or stop may be around it, but none of them splits a word" {
+  for mark in "([\"'“‘«".chars {
+    expect marked("é\u{a0}{mark}sig|") == "é\u{a0}{mark}<sig>" and marked("é{mark}sig|") is none
+  }
+
+  for mark in ")]\"'”’».,;:!?…".chars {
+    expect marked("sig{mark}|\té") == "<sig>{mark}\té" and marked("sig{mark}|é") is none
+  }
+}
