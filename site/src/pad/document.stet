@@ -123,14 +123,28 @@ pub fn Document.insert(edit self, span: Span, passage: Document) -> Int {
 
 // The blanks that Tab stops at, which are the first of each linked set. Dates need no filling in.
 pub fn Document.stops(self) -> List<Int> {
+  claim result == range_list(0, @pieces.size).filter(index => @is_stop(index))
+
   var stops = List<Int>(), seen = Set<Int>()
   for index, piece in @pieces {
+    invariant stops == range_list(0, index).filter(done => @is_stop(done))
+    invariant every field in 0..@fields.size {
+      seen.has(field) == (not @fields[field].is_date and @pieces[..index].has(:blank(field)))
+    }
+
     if piece is :blank(field) and @field_at(index)?.is_date == false and seen.add(field) {
       stops.push(index)
     }
   }
 
   stops
+}
+
+pub spec fn Document.is_stop(self, index: Int) -> Bool {
+  0 <= index < @pieces.size
+    and @pieces[index] is :blank(field)
+    and not @fields[field].is_date
+    and not @pieces[..index].has(:blank(field))
 }
 
 pub fn Document.unfilled(self) -> List<Int> {

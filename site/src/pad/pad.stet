@@ -4,6 +4,7 @@ import ../span { Span }
 import ./change { Change }
 import ./document { Document }
 import ./pieces { Field }
+import ./places { edited }
 import ./trigger { Trigger }
 
 pub data Pad {
@@ -53,9 +54,68 @@ fn Pad.rest_at(edit self, offset: Size) {
 // Only the active blank passes an edit on to its links. Otherwise, backspacing over "Thanks, Ann"
 // would take the name out of "Dear Ann" too.
 pub fn Pad.apply(edit self, change: Change) {
+  spec before = old @document
+
+  // What's typed in the active blank goes to its field, and so to every copy.
+  claim if old @active is some(index)
+      and before.field_at(index)?.value is some(value)
+      and before.span_of(index) returns blank
+      and blank.holds(change.span)
+      and not steps_out(change, blank) {
+    @document.pieces == before.pieces
+      and @document.pieces[index].text(@document.fields).bytes
+        == value.bytes[..change.span.from - blank.from]
+          + change.typed.bytes
+          + value.bytes[change.span.to - blank.from..]
+  }
+
+  // It takes the place of the whole label, if the blank hasn't been filled yet.
+  claim if old @active is some(index)
+      and before.field_at(index) is some(field)
+      and field.value is none
+      and before.span_of(index) returns blank
+      and blank.holds(change.span)
+      and change.typed != "\n" {
+    @document.pieces == before.pieces
+      and @document.pieces[index].text(@document.fields) == change.typed
+  }
+
+  // Any other edit is made just where it is, and the blanks that it doesn't touch stay linked.
+  claim if (old self).is_outside_blank(change) and change.span.to <= before.text().size {
+    (from, to, text) = (change.span.from, change.span.to, before.text().bytes)
+    @document.text().bytes == text[..from] + change.typed.bytes + text[to..]
+      and (@document.text().is_empty()
+        or @document.places() == edited(before.places(), from, to, change.typed.size, []))
+  }
+
+  // No field but the active blank's ever changes.
+  claim every number, field in @document.fields {
+    before.fields.get(number) == field
+      or (old @active is some(index) and before.pieces.get(index) == :blank(number))
+  }
+
   if @active is some(index) and @edit_blank(index, change) { return }
   @document.overwrite(change.span, change.typed)
   @rest_at(change.span.from + change.typed.size)
+}
+
+// Enter at either end of a blank starts a line beside that one copy. Otherwise, a new paragraph
+// after "Thanks, Ann" would turn up in "Dear Ann" too.
+pub spec fn steps_out(change: Change, blank: Span) -> Bool {
+  change.typed == "\n"
+    and change.span.is_empty()
+    and (change.span.from == blank.from or change.span.to == blank.to)
+}
+
+pub spec fn Pad.is_outside_blank(self, change: Change) -> Bool {
+  index = @active else return true
+  field = @document.field_at(index) else return false
+  blank = @document.span_of(index)
+  if blank.holds(change.span) {
+    field.value is not none and steps_out(change, blank)
+  } else {
+    not (blank.is_empty() and change.typed.is_empty())
+  }
 }
 
 // The document with this text in its place, and nothing passed on to linked blanks.
@@ -129,6 +189,10 @@ pub fn Pad.go_back(edit self) -> Bool {
 // The abbreviation that's ready to expand. It has to have been typed, and not in a blank, where it
 // may be someone's name.
 pub fn Pad.trigger(self, library: Library) -> Trigger? {
+  claim if result is some(found) {
+    trigger.find(@document.text(), @selection.to, library) == found
+  }
+
   if @active is not none or not @selection.is_empty() { return none }
   found = try trigger.find(@document.text(), @selection.to, library)
   if @document.pieces_holding(found.span).any(index => @document.pieces[index] is :typed(_)) {
@@ -141,6 +205,14 @@ pub fn Pad.trigger(self, library: Library) -> Trigger? {
 // Puts a passage in an abbreviation's place. If it has blanks, the space or the new line that set
 // it off goes too, since the caret is about to leave that behind.
 pub fn Pad.expand(edit self, abbreviation: Span, passage: Document) {
+  spec before = (old @document).text()
+  spec caret = old @selection.to
+  claim if abbreviation.to <= caret and before.slice(abbreviation.to, caret) is some(key) {
+    start = before.bytes[..abbreviation.from] + passage.text().bytes
+    @document.text().bytes == start + before.bytes[abbreviation.to..]
+      or (key.is_blank() and @document.text().bytes == start + before.bytes[caret..])
+  }
+
   takes_key =
     not passage.stops().is_empty() and @document.text()[abbreviation.to..@selection.to].is_blank()
   @put(
