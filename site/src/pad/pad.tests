@@ -77,6 +77,11 @@ test "Escape or a new line steps out of a blank, and Enter skips one that's unfi
   expect after("hi \nnow") == "Hi [Name], now. Bye [Name]!"
 }
 
+test "Enter at a blank's start steps out too, but within it, it goes to every copy" {
+  expect after("hi Al←←\nx") == "Hi \nxAl, [Day]. Bye Al!"
+  expect after("hi Al←\nx") == "Hi A\nxl, [Day]. Bye A\nxl!"
+}
+
 test "nothing in a blank expands" {
   expect after("hi ty ") == "Hi ty , [Day]. Bye ty !"
   expect after("hi ty⎋ ") == "Hi ty , [Day]. Bye ty!"

@@ -1,5 +1,5 @@
-import test_tabs { css, role }
-import ./steps { keys, open_empty_draft, signature }
+import test_tabs { BrowserTab, css, role }
+import ./steps { keys, open_empty_draft, open_snippets, signature, write_snippet }
 
 with test_tabs
 
@@ -49,6 +49,36 @@ test "a click on any copy of a name edits them all" {
   tab.double_click("Draft")
   keys(tab, "Bo")
   expect tab.texts(css(".paper mark")) == ["Bo", "1", "2", "March 15, 2027", "1", "Bo"]
+}
+
+fn in_address_blank() -> BrowserTab {
+  tab = open_snippets()
+  write_snippet(tab, "adr", `To {Address}. Again {Address}.`)
+  tab.click("Save snippet")
+  tab.click("Start a draft with adr")
+  tab
+}
+
+test "Enter at the end of a blank steps out of it, and the copies stay linked" {
+  tab = in_address_blank()
+  keys(tab, "1 High St")
+  expect tab.is_visible("in 2 places")
+  keys(tab, "\nLeeds")
+  expect tab.value("Draft") == "To 1 High St\nLeeds. Again 1 High St."
+  expect not tab.is_visible("in 2 places")
+  keys(tab, "⇤2 Low Rd")
+  expect tab.value("Draft") == "To 2 Low Rd\nLeeds. Again 2 Low Rd."
+}
+
+test "a blank takes several lines if they're pasted, or broken from within" {
+  tab = in_address_blank()
+  if each(true, false) {
+    tab.paste("Draft", "1 High St\nLeeds")
+  } else {
+    keys(tab, "1 High StLeeds←←←←←\n")
+  }
+
+  expect tab.value("Draft") == "To 1 High St\nLeeds. Again 1 High St\nLeeds."
 }
 
 test "the buttons do what the keys do" {
