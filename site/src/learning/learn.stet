@@ -1,5 +1,6 @@
 // Turns repeated phrases into proposed snippets.
 import unicode
+import ../pad/document { Document, text_has_piece }
 import ../snippets/template { Blank, Part, add_wording, can_be_option, unused_label }
 import ./alignment { Column, widest_gap }
 import ./labels
@@ -12,19 +13,62 @@ const max_options = 5
 // A stretch of a draft that was written by hand.
 pub data Source { draft_id: Text, text: Text }
 
+pub fn sources_in(draft_id: Str, document: Document) -> List<Source> {
+  claim every source in result {
+    source.draft_id == draft_id and document.text().contains(source.text)
+  }
+
+  claim every text: Text {
+    result.any(it => it.text == text) == document.pieces.has(:typed(text))
+  }
+
+  prove every i, piece in document.pieces {
+    document.text().contains(piece.text(document.fields))
+  } by {
+    text_has_piece(document, i)
+  }
+
+  document.pieces.filter_map(piece => {
+    if piece is :typed(text) { some(Source { draft_id, text }) } else { none }
+  })
+}
+
+pub spec fn is_quoted(example: Example, sources: [Source]) -> Bool {
+  any source in sources {
+    source.draft_id == example.draft_id and source.text.contains(example.text)
+  }
+}
+
 pub fn propose(sources: [Source]) -> List<Proposal> {
+  // Each passage is in the draft that it's said to come from.
+  claim every found in result {
+    every example in found.examples { is_quoted(example, sources) }
+  }
+
   texts = sources.map(source => source.text)
   tokens = tokenize(texts)
-  repeats.find(tokens).filter_map(repeat => {
-    pattern = pattern_of(repeat, tokens, texts)
-    examples = List.filled_by(repeat.columns[0].size, row => Example {
-      draft_id: sources[tokens[repeat.columns[0][row]].source].draft_id,
+  repeats.find(tokens).filter_map(repeat => proposal_for(repeat, tokens, sources, texts))
+}
+
+fn proposal_for(repeat: Repeat, tokens: [Token], sources: [Source], texts: [Text]) -> Proposal? {
+  proved require texts == sources.map(source => source.text)
+  claim if result is some(found) {
+    every example in found.examples { is_quoted(example, sources) }
+  }
+
+  pattern = pattern_of(repeat, tokens, texts)
+  var examples = List<Example>()
+  for row, first in repeat.columns[0] {
+    invariant every example in examples { is_quoted(example, sources) }
+
+    examples.push(Example {
+      draft_id: sources[tokens[first].source].draft_id,
       text: repeat.passage(row, tokens, texts),
       values: Map.of_pairs(pattern.labels.map((values, label) => (label, values[row]))),
     })
+  }
 
-    Proposal.checked(pattern.parts, examples)
-  })
+  Proposal.checked(pattern.parts, examples)
 }
 
 // `labels` has each blank's label, under what the passages had in it. So places that varied

@@ -1,8 +1,10 @@
 // A snippet that's been learned from passages, and the evidence for it.
 import ../pad/document { Document }
 import ../pad/passage
+import ../snippets/entry { Entry }
 import ../snippets/library { Library }
 import ../snippets/template { Part }
+import ./abbreviate { abbreviation_for }
 
 // A passage as it was written, and what it had in each blank, by label.
 pub data Example { draft_id: Text, text: Text, values: Map<Text, Text> }
@@ -11,14 +13,44 @@ pub type Proposal { pub readonly parts: List<Part>, pub readonly examples: List<
   // A proposed snippet can reproduce every passage it was learned from.
   claim every example in @examples { reproduces(@parts, example) }
   claim @examples.size >= 2
+  // It's saved by way of the editor's text, and owes nothing to the date or to other snippets.
+  claim survives_editor(@parts)
+  claim @parts.all(is_fixed)
 
 pub fn Proposal.checked(parts: List<Part>, examples: List<Example>) -> Proposal? {
-  if examples.size >= 2 and examples.all(example => reproduces(parts, example)) {
+  claim if result is some(proposal) { identical(proposal.examples, examples) }
+
+  if examples.size >= 2
+      and examples.all(example => reproduces(parts, example))
+      and survives_editor(parts)
+      and parts.all(is_fixed) {
     Proposal { parts, examples }
   } else {
     none
   }
 }
+
+// What the editor opens with when a proposal is accepted.
+pub fn Proposal.to_entry(self, library: Library) -> Entry {
+  Entry { abbreviation: abbreviation_for(@parts, library), source: template.source_of(@parts) }
+}
+
+// The snippet that's saved reproduces the passages too, whatever its abbreviation and title are.
+pub proof fn saved_snippet_reproduces(proposal: Proposal, library: Library, entry: Entry) {
+  claim if proposal.to_entry(library) returns opened
+      and entry.source == opened.source
+      and entry.to_snippet(library) returns saved {
+    saved.parts == proposal.parts
+      and every example in proposal.examples { reproduces(saved.parts, example) }
+  }
+}
+
+fn survives_editor(parts: [Part]) -> Bool {
+  read_back = template.parse(template.source_of(parts)) catch _ { return false }
+  read_back == parts
+}
+
+fn is_fixed(part: Part) -> Bool { part is :wording(_) | :blank(_) }
 
 fn reproduces(parts: [Part], example: Example) -> Bool {
   filled_in(parts, example).text() == example.text

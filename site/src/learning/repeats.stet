@@ -70,6 +70,10 @@ fn Repeat.positions(self) -> List<Int> {
 
 // The whole of one of the passages.
 pub fn Repeat.passage(self, row: Int, tokens: [Token], texts: [Text]) -> Text {
+  claim texts[tokens[@columns[0][row]].source].contains(result)
+
   (first, last) = (tokens[@columns[0][row]], tokens[@columns[@columns.size - 1][row]])
-  texts[first.source][first.span.from..last.span.to]
+  passage = texts[first.source][first.span.from..last.span.to]
+  prove appears_at(texts[first.source], passage, first.span.from)
+  passage
 }

@@ -41,6 +41,20 @@ pub proof fn linked_blanks_match(document: Document, first: Int, second: Int, fi
   }
 }
 
+pub proof fn text_has_piece(document: Document, index: Int) {
+  require 0 <= index < document.pieces.size
+
+  spec own = document.pieces[index].text(document.fields)
+  claim bytes_of(document.pieces, document.fields).contains(own)
+
+  spec before = bytes_of(document.pieces[..index], document.fields)
+  prove document.pieces
+    == document.pieces[..index] + [document.pieces[index]] + document.pieces[index + 1..]
+  prove bytes_of(document.pieces, document.fields)
+    == before + own.bytes + bytes_of(document.pieces[index + 1..], document.fields)
+  prove appears_at(bytes_of(document.pieces, document.fields), own, before.size)
+}
+
 // The field that a piece shows, if it's a blank.
 pub fn Document.field_at(self, index: Int) -> read Field? {
   :blank(field) = try @pieces.get(index) else return none

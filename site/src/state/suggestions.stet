@@ -2,12 +2,10 @@
 import json { Json }
 import storage
 import worker
-import ../learning/abbreviate { abbreviation_for }
 import ../learning/learn { Source }
 import ../learning/novelty { Fingerprint }
 import ../learning/proposal { Proposal }
-import ../snippets/entry { Entry }
-import ../snippets/template { Part, source_of }
+import ../snippets/template { Part }
 import ./drafts
 import ./editing
 import ./shelf
@@ -46,11 +44,7 @@ task search {
 }
 
 fn written_by_hand() -> List<Source> {
-  drafts.newest_first.flat_map(draft_id => {
-    drafts.all[draft_id].document.pieces.filter_map(piece => {
-      if piece is :typed(text) { some(Source { draft_id, text }) } else { none }
-    })
-  })
+  drafts.newest_first.flat_map(id => learn.sources_in(id, drafts.all[id].document))
 }
 
 fn is_among(proposal: Proposal, known: [Fingerprint]) -> Bool {
@@ -58,12 +52,7 @@ fn is_among(proposal: Proposal, known: [Fingerprint]) -> Bool {
   known.any(other => print.is_mostly_in(other))
 }
 
-pub fn accept(proposal: Proposal) {
-  editing.open(Entry {
-    abbreviation: abbreviation_for(proposal.parts, shelf.library),
-    source: source_of(proposal.parts),
-  })
-}
+pub fn accept(proposal: Proposal) { editing.open(proposal.to_entry(shelf.library)) }
 
 pub fn dismiss(proposal: Proposal) { @dismissed.change(it => it.snippets.push(proposal.parts)) }
 
