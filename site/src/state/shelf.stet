@@ -15,6 +15,8 @@ live saved = storage.slot("snippets", starter_library, area: :unsent)
 
 pub live library = @saved.value
 pub live by_abbreviation = @library.snippets.sorted_by(it => it.abbreviation.lower_ascii())
+pub live is_unreadable = @saved.is_unreadable
+pub live cannot_save = @saved.has_failed
 
 // The passage that these parts expand to at that moment.
 pub fn passage_for(parts: [Part], now: Moment) -> Document {

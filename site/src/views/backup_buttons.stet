@@ -34,7 +34,12 @@ action import_file(file: File) {
     return toasts.show("Nothing was imported. {refusal.message()}", kind: :error, duration: 0s)
   }
 
-  toasts.show("Imported {snippets.size.with_noun("snippet", "snippets")}.", kind: :success)
+  count = snippets.size.with_noun("snippet", "snippets")
+  if shelf.cannot_save {
+    toasts.show("Imported {count}, but only into this tab.", kind: :warning)
+  } else {
+    toasts.show("Imported {count}.", kind: :success)
+  }
 }
 
 fn may_replace(snippets: [Snippet]) -> Bool {

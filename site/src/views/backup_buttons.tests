@@ -38,3 +38,10 @@ test "a file that's damaged, or has a loop, changes nothing" {
   expect tab.is_visible("Nothing was imported. A snippet can’t include itself: b → c → b")
   expect tab.count(css("article")) == 5
 }
+
+test "an import says so if storage is too full to keep it" {
+  tab = open_snippets()
+  tab.set_storage_full(true)
+  import_text(tab, json.encode([snippet_of("a", "Hello")].list()))
+  expect tab.is_visible("Imported 1 snippet, but only into this tab.")
+}

@@ -22,7 +22,14 @@ pub view SnippetEditor(start: Entry) {
     }
 
     editing.close()
-    toasts.show("Saved. Type “{snippet.abbreviation}” and a space to use it.", kind: :success)
+    if shelf.cannot_save {
+      toasts.show(
+        "“{snippet.abbreviation}” isn’t saved, and only works in this tab.",
+        kind: :warning,
+      )
+    } else {
+      toasts.show("Saved. Type “{snippet.abbreviation}” and a space to use it.", kind: :success)
+    }
   }
 
   action cancel() {

@@ -8,6 +8,7 @@ import ../state/screens
 import ../state/shelf
 import ../state/writing
 import ./backup_buttons { BackupButtons }
+import ./shelf_alert { ShelfAlert }
 import ./wording { Preview }
 
 pub view SnippetsScreen() {
@@ -35,6 +36,7 @@ pub view SnippetsScreen() {
         </button>
       </div>
     </header>
+    <ShelfAlert/>
     if @found.is_empty() {
       <p class="empty">
         if @search.is_blank() { "You have no snippets yet." } else { "No snippet has those words." }

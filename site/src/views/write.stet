@@ -4,6 +4,7 @@ import ./draft_list { DraftList }
 import ./hint { Hint }
 import ./nudge { Nudge }
 import ./paper { Paper }
+import ./shelf_alert { ShelfAlert }
 import ./toolbar { Toolbar }
 
 pub view WriteScreen() {
@@ -32,6 +33,7 @@ view Abbreviations() {
         " moves through its blanks."
       }
     </p>
+    <ShelfAlert/>
     <ul>
       for snippet in shelf.by_abbreviation {
         <li>
