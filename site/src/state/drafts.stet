@@ -9,6 +9,7 @@ pub live all = @saved.all
 pub live newest_first = @all.keys().sorted_by(id => @all[id].edited).reversed()
 pub live example_ids = @all.keys().filter(id => @all[id].is_example)
 pub live is_loading = @saved.is_loading
+pub live unreadable_count = @saved.unreadable.size
 pub live cannot_save = @saved.is_unavailable or @saved.has_failed
 
 // A draft with nothing in it isn't kept, and an example that's been changed is no longer one.

@@ -10,6 +10,11 @@ pub view DraftList() {
     if drafts.cannot_save {
       <p class="alert danger">"This browser isn’t saving your drafts."</p>
     }
+    if drafts.unreadable_count > 0 {
+      <p class="alert danger">
+        "{drafts.unreadable_count.with_noun("draft", "drafts")} couldn’t be read."
+      </p>
+    }
     if drafts.all.is_empty() {
       <p class="muted">"Drafts are kept here as you write, on this device only."</p>
     }

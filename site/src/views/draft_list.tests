@@ -50,3 +50,31 @@ test "two tabs can take turns at one draft" {
   wait(1s)
   expect first.value("Draft") == "one two three" and second.value("Draft") == "one two three"
 }
+
+test "with storage full, the draft stays in the pad, and is saved once there's room" {
+  not_saving = "This browser isn’t saving your drafts."
+  tab = open_empty_draft()
+  keys(tab, "one")
+  wait(1s)
+  tab.set_storage_full(true)
+  keys(tab, " two")
+  wait(1s)
+  expect tab.is_visible(not_saving) and tab.value("Draft") == "one two"
+
+  tab.set_storage_full(false)
+  keys(tab, "!")
+  wait(1s)
+  expect not tab.is_visible(not_saving)
+  tab.reload()
+  expect tab.value("Draft") == "one two!"
+}
+
+test "a draft that can't be read is reported and left alone, and the others still open" {
+  tab = open_empty_draft()
+  keys(tab, "Keep me")
+  tab.store_file("drafts/torn", "[1,")
+  tab.reload()
+  keys(tab, "!")
+  expect tab.is_visible("1 draft couldn’t be read.") and tab.value("Draft") == "Keep me!"
+  expect tab.stored_file("drafts/torn")?.text() == "[1,"
+}
