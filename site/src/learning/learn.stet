@@ -59,8 +59,6 @@ fn proposal_for(repeat: Repeat, tokens: [Token], sources: [Source], texts: [Text
   pattern = pattern_of(repeat, tokens, texts)
   var examples = List<Example>()
   for row, first in repeat.columns[0] {
-    invariant every example in examples { is_quoted(example, sources) }
-
     examples.push(Example {
       draft_id: sources[tokens[first].source].draft_id,
       text: repeat.passage(row, tokens, texts),

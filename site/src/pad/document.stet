@@ -47,12 +47,8 @@ pub proof fn text_has_piece(document: Document, index: Int) {
   spec own = document.pieces[index].text(document.fields)
   claim bytes_of(document.pieces, document.fields).contains(own)
 
-  spec before = bytes_of(document.pieces[..index], document.fields)
   prove document.pieces
     == document.pieces[..index] + [document.pieces[index]] + document.pieces[index + 1..]
-  prove bytes_of(document.pieces, document.fields)
-    == before + own.bytes + bytes_of(document.pieces[index + 1..], document.fields)
-  prove appears_at(bytes_of(document.pieces, document.fields), own, before.size)
 }
 
 // The field that a piece shows, if it's a blank.

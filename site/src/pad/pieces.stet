@@ -75,7 +75,6 @@ pub fn splice(pieces: [Piece], fields: [Field], span: Span, inserted: [Piece]) -
   (head, rest) = split(pieces, fields, span.from, empty_go_first: true)
   (_, tail) = split(rest, fields, span.to - span.from, empty_go_first: false)
 
-  proof places.places_move(rest, fields, 0, span.from)
   proof places.after_in_two_steps(
     places_of(pieces, fields, 0),
     places_of(rest, fields, 0),

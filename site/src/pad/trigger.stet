@@ -40,13 +40,11 @@ pub fn find(text: Str, caret: Size, library: Library) -> Trigger? {
   } by {
     lone_abbreviation_is_bare(text, caret, snippet)
     count_gives_offset(text, caret - snippet.abbreviation.size)
-    count_gives_offset(text, caret)
   }
 
   (from, to) = try word_before(text.char_list(), text[..caret].char_count())
   span = Span { from: text.first_chars(from).size, to: text.first_chars(to).size }
   proof counts_keep_order(text, caret, span.to)
-  proof chars_cut(text, caret)
   Trigger { span, snippet: try library.find(text[span.from..span.to]) }
 }
 

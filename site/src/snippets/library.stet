@@ -75,7 +75,6 @@ fn check_names(snippets: [Snippet]) fails Refusal {
 
   var names = Set<Text>()
   for i, snippet in snippets {
-    invariant has_distinct_names(snippets[..i])
     invariant every name: Text { names.has(name) == has_name(snippets[..i], name) }
 
     if not names.add(snippet.abbreviation) { fail Refusal.taken(snippet.abbreviation) }
@@ -95,9 +94,7 @@ fn check_includes(ordered: [Snippet]) fails Refusal {
     invariant every done in ordered[..i] { done.parts.all(part => is_known(part, ordered)) }
 
     var size = snippet.parts.size
-    for j, part in snippet.parts {
-      invariant every done in snippet.parts[..j] { is_known(done, ordered) }
-
+    for part in snippet.parts {
       if part is :include(name) { size += sizes.get(name) else fail Refusal.missing(name) }
     }
 

@@ -7,7 +7,6 @@ proof fn chars_cut(text: Str, at: Int) {
   claim text[..at].char_list().size == text[..at].char_count()
 
   utf8_chars_cut(text, at)
-  utf8_chars_size(text[..at])
 }
 
 proof fn counts_keep_order(text: Str, a: Int, b: Int) {
@@ -29,10 +28,6 @@ proof fn abbreviation_is_bare(snippet: Snippet) {
     and not unicode.is_word_char('\n')
     and not unicode.is_word_char('\t')
   prove not unicode.is_word_char('\u{a0}')
-  prove chars.size > 0
-  prove every i, c in chars {
-    unicode.is_word_char(c) or c is '-' | '_' or (i == 0 and chars.size > 1 and c is ';' | '/')
-  }
 }
 
 proof fn space_is_one_char(text: Str, at: Int) {
@@ -42,7 +37,6 @@ proof fn space_is_one_char(text: Str, at: Int) {
   claim text.char_list().get(text[..at].char_count()) is some(c) and is_space(c)
 
   chars_cut(text, at)
-  prove utf8_chars(text[at..])[0] == text[at]
 }
 
 proof fn lone_abbreviation_is_bare(text: Str, caret: Int, snippet: Snippet) {
@@ -58,7 +52,6 @@ proof fn lone_abbreviation_is_bare(text: Str, caret: Int, snippet: Snippet) {
   prove text.char_list()
     == text[..from].char_list() + snippet.abbreviation.char_list() + text[caret..].char_list()
   if from > 0 { space_is_one_char(text, from - 1) }
-  if caret < text.size { space_is_one_char(text, caret) }
 }
 
 proof fn count_gives_offset(text: Str, at: Int) {
@@ -67,5 +60,4 @@ proof fn count_gives_offset(text: Str, at: Int) {
 
   found = text.first_chars(text[..at].char_count()).size
   counts_keep_order(text, at, found)
-  counts_keep_order(text, found, at)
 }
