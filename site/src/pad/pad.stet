@@ -4,7 +4,7 @@ import ../span { Span }
 import ./change { Change }
 import ./document { Document }
 import ./pieces { Field }
-import ./places { edited }
+import ./places { edited, places_of, relinked }
 import ./trigger { Trigger }
 
 pub data Pad {
@@ -211,6 +211,16 @@ pub fn Pad.expand(edit self, abbreviation: Span, passage: Document) {
     start = before.bytes[..abbreviation.from] + passage.text().bytes
     @document.text().bytes == start + before.bytes[abbreviation.to..]
       or (key.is_blank() and @document.text().bytes == start + before.bytes[caret..])
+  }
+
+  // The passage's blanks arrive linked as they were, on fields of their own.
+  claim if abbreviation.to <= caret <= before.size {
+    every place in relinked(
+      places_of(passage.pieces, passage.fields, abbreviation.from),
+      (old @document).fields.size,
+    ) {
+      @document.places().has(place)
+    }
   }
 
   takes_key =

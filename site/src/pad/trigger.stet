@@ -101,8 +101,9 @@ spec fn is_bare_word(chars: [Char], from: Int, to: Int) -> Bool {
     and every i in from..to { not is_space(chars[i]) }
 }
 
+// This lists the spaces again, so that a slip in is_space can't change the claim too.
 spec fn has_space(chars: [Char], from: Int, to: Int) -> Bool {
-  any i in 0..chars.size { from <= i < to and is_space(chars[i]) }
+  any i in 0..chars.size { from <= i < to and chars[i] is ' ' | '\n' | '\t' | '\u{a0}' }
 }
 
 const openers = "([\"'“‘«".char_list()

@@ -52,6 +52,12 @@ test "snippets that keep doubling are refused before they hang the page" {
   expect library.save(snippet_of("s12", `{>s11}{>s11}`)) fails Refusal.too_long("s12")
 }
 
+test "a snippet may have exactly 10,000 parts, written out" {
+  var library = library_of([("row", `{A}`.repeat(99))])
+  library.save(snippet_of("full", `{>row}`.repeat(100)))
+  expect library.save(snippet_of("over", `{>row}`.repeat(100) + "!")) fails Refusal.too_long("over")
+}
+
 type Name = a | b | c | d
 
 fn reaches(library: Library, from: Str, to: Str) -> Bool {

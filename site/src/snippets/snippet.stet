@@ -14,6 +14,8 @@ fn is_abbreviation(text: Str) -> Bool {
 }
 
 pub fn Snippet.includes(self, abbreviation: Str) -> Bool {
+  claim result == @parts.has(:include(abbreviation))
+
   @parts.any(part => part is :include(name) and name == abbreviation)
 }
 
