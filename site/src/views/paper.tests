@@ -70,6 +70,12 @@ test "Enter at the end of a blank steps out of it, and the copies stay linked" {
   expect tab.value("Draft") == "To 2 Low Rd\nLeeds. Again 2 Low Rd."
 }
 
+test "Enter moves past a blank that starts out filled, and keeps its text" {
+  tab = open_empty_draft()
+  keys(tab, "mtg Ann⇥\ncosts")
+  expect tab.value("Draft").contains("at 10:00 to go over costs?")
+}
+
 test "a blank takes several lines if they're pasted, or broken from within" {
   tab = in_address_blank()
   if each(true, false) {
