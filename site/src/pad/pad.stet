@@ -80,6 +80,17 @@ pub fn Pad.apply(edit self, change: Change) {
       and @document.pieces[index].text(@document.fields) == change.typed
   }
 
+  // Enter on a blank that Tab has just reached changes nothing, and wherever it's pressed, it never
+  // leaves a blank with a line break for its only text.
+  claim if change.typed == "\n" {
+    (if old @active is some(index) and before.span_of(index) returns blank {
+      if blank == change.span and not blank.is_empty() { @document == before }
+    })
+      and every number, field in @document.fields {
+        field.value != "\n" or before.fields.get(number) == field
+      }
+  }
+
   // Any other edit is made just where it is, and the blanks that it doesn't touch stay linked.
   claim if (old self).is_outside_blank(change) and change.span.to <= before.text().size {
     (from, to, text) = (change.span.from, change.span.to, before.text().bytes)
