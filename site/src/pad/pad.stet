@@ -61,7 +61,8 @@ pub fn Pad.apply(edit self, change: Change) {
       and before.field_at(index)?.value is some(value)
       and before.span_of(index) returns blank
       and blank.holds(change.span)
-      and not steps_out(change, blank) {
+      and not steps_out(change, blank)
+      and not (change.typed == "\n" and change.span == blank) {
     @document.pieces == before.pieces
       and @document.pieces[index].text(@document.fields).bytes
         == value.bytes[..change.span.from - blank.from]
@@ -152,6 +153,11 @@ fn Pad.edit_blank(edit self, index: Int, change: Change) -> Bool {
 
   at_edge = change.span == Span.at(blank.from) or change.span == Span.at(blank.to)
   if at_edge and change.typed == "\n" { return false }
+  if change.span == blank and change.typed == "\n" {
+    _ = @go_forward()
+    return true
+  }
+
   before_caret = value[..change.span.from - blank.from] + change.typed
   @fill(before_caret, after_caret: value[change.span.to - blank.from..])
   true
