@@ -10,8 +10,11 @@ fn passage_for(name: Str) -> Document { passage.expand([:include(name)], snippet
 // Edits the text as a browser would, and tells the pad only what a browser does.
 fn Pad.replace_text(edit self, span: Span, typed: Str) {
   before = @document.text()
-  after = before[..span.from] + typed + before[span.to..]
-  @apply(change.between(before, @selection, after, span.from + typed.size))
+  @report(before[..span.from] + typed + before[span.to..], span.from + typed.size)
+}
+
+fn Pad.report(edit self, text: Str, caret: Size) {
+  @apply(change.between(@document.text(), @selection, text, caret))
 }
 
 // ⇥ is Tab, ⇤ is Shift+Tab, ⌫ is Backspace, ⎋ is Escape and ← is Left.
@@ -112,6 +115,14 @@ test "while a word is being composed, the other blanks keep their places" {
   shown = pad.overtyped("Hi やま, [Day]. Bye [Name]!")
   expect shown.text() == "Hi やま, [Day]. Bye [Name]!"
   expect shown.stops().map(stop => shown.span_of(stop).from) == [11, 22]
+}
+
+test "a name reaches every copy if its composing is ended by a tap elsewhere" {
+  var pad = Pad {}
+  pad.press("hi ")
+  pad.report("Hi Ann, [Day]. Bye [Name]!", "Hi Ann, [Day]. Bye".size)
+  pad.press(",⇤now")
+  expect pad.document.text() == "Hi Ann, now. Bye, Ann!"
 }
 
 table Keys | text: Str {
