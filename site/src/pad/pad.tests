@@ -125,6 +125,38 @@ test "a name reaches every copy if its composing is ended by a tap elsewhere" {
   expect pad.document.text() == "Hi Ann, now. Bye, Ann!"
 }
 
+table Correction | text: Str {
+  longer         | "Anna"
+  shorter        | "An"
+  same_end       | "Dunn"
+  other          | "Zoë"
+  erased         | ""
+}
+
+type WordNumber = Int where 0 <= it <= 4
+type CaretPlace = Int where 0 <= it <= 10
+
+test "correcting any word keeps the links and the caret, wherever that is" (
+  word: WordNumber,
+  correction: Correction,
+  caret_before: CaretPlace,
+  caret_after: CaretPlace,
+) {
+  var pad = Pad {}
+  pad.press("hi Ann⇥now⇥")
+  var stretches: List<Text> = ["Hi", " ", "Ann", ", ", "now", ". ", "Bye", " ", "Ann", "!"]
+  pad.select(Span.at(stretches[..caret_before].join("").size))
+
+  corrected = copy stretches[word * 2]
+  wanted = stretches.map(it => if it == corrected { "{correction.text}" } else { it })
+  stretches[word * 2] = correction.text
+  pad.report(stretches.join(""), stretches[..caret_after].join("").size)
+
+  expect pad.document.text() == wanted.join("")
+  expect pad.document.pieces.count(piece => piece is :blank(_)) == 3
+  expect pad.selection == Span.at(wanted[..caret_after].join("").size)
+}
+
 table Keys | text: Str {
   letter   | "é"
   line     | "\n"
