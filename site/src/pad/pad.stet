@@ -51,6 +51,39 @@ fn Pad.rest_at(edit self, offset: Size) {
   @selection = Span.at(offset)
 }
 
+// Takes in a text field's new text and caret, and returns what was done to it.
+pub fn Pad.follow(edit self, text: Str, caret: Size) -> Change {
+  before = copy @document
+  made = change.between(before.text(), @selection, text, caret)
+  if text == before.text() {
+    @select(Span.at(caret))
+    return made
+  }
+
+  // A correction that's made elsewhere counts as if the caret had been put there first.
+  if made.span.to < @selection.from or @selection.to < made.span.from { @select(made.span) }
+  @apply(made)
+
+  if caret == made.end() { return made }
+  if text == @document.text() {
+    @select(Span.at(caret))
+  } else if caret <= made.span.from {
+    @return_to(caret, before)
+  } else if caret > made.end() {
+    @return_to(caret - made.end() + made.span.to, before)
+  }
+
+  made
+}
+
+// Puts the caret where this offset has gone, now that a blank of `before` has been filled.
+fn Pad.return_to(edit self, offset: Size, before: Document) {
+  index = before.pieces_holding(Span.at(offset))[0]
+  (was, now) = (before.span_of(index), @document.span_of(index))
+  head = before.text()[was.from..offset].common_prefix(@document.text()[now.from..now.to])
+  @select(Span.at(if offset == was.to { now.to } else { now.from + head.size }))
+}
+
 // Only the active blank passes an edit on to its links. Otherwise, backspacing over "Thanks, Ann"
 // would take the name out of "Dear Ann" too.
 pub fn Pad.apply(edit self, change: Change) {
@@ -108,7 +141,7 @@ pub fn Pad.apply(edit self, change: Change) {
 
   if @active is some(index) and @edit_blank(index, change) { return }
   @document.overwrite(change.span, change.typed)
-  @rest_at(change.span.from + change.typed.size)
+  @rest_at(change.end())
 }
 
 // Enter at either end of a blank starts a line beside that one copy. Otherwise, a new paragraph

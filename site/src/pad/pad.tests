@@ -10,11 +10,7 @@ fn passage_for(name: Str) -> Document { passage.expand([:include(name)], snippet
 // Edits the text as a browser would, and tells the pad only what a browser does.
 fn Pad.replace_text(edit self, span: Span, typed: Str) {
   before = @document.text()
-  @report(before[..span.from] + typed + before[span.to..], span.from + typed.size)
-}
-
-fn Pad.report(edit self, text: Str, caret: Size) {
-  @apply(change.between(@document.text(), @selection, text, caret))
+  _ = @follow(before[..span.from] + typed + before[span.to..], span.from + typed.size)
 }
 
 // ⇥ is Tab, ⇤ is Shift+Tab, ⌫ is Backspace, ⎋ is Escape and ← is Left.
@@ -120,7 +116,7 @@ test "while a word is being composed, the other blanks keep their places" {
 test "a name reaches every copy if its composing is ended by a tap elsewhere" {
   var pad = Pad {}
   pad.press("hi ")
-  pad.report("Hi Ann, [Day]. Bye [Name]!", "Hi Ann, [Day]. Bye".size)
+  _ = pad.follow("Hi Ann, [Day]. Bye [Name]!", "Hi Ann, [Day]. Bye".size)
   pad.press(",⇤now")
   expect pad.document.text() == "Hi Ann, now. Bye, Ann!"
 }
@@ -150,7 +146,7 @@ test "correcting any word keeps the links and the caret, wherever that is" (
   corrected = copy stretches[word * 2]
   wanted = stretches.map(it => if it == corrected { "{correction.text}" } else { it })
   stretches[word * 2] = correction.text
-  pad.report(stretches.join(""), stretches[..caret_after].join("").size)
+  _ = pad.follow(stretches.join(""), stretches[..caret_after].join("").size)
 
   expect pad.document.text() == wanted.join("")
   expect pad.document.pieces.count(piece => piece is :blank(_)) == 3
@@ -169,7 +165,7 @@ table Keys | text: Str {
   left     | "←"
 }
 
-type Step = press(Keys) | select(u8, u8) | pick
+type Step = press(Keys) | select(u8, u8) | pick | rewrite(u8, u8, Correction, caret: u8)
 
 test "whatever is done, the caret is in the text, and in the active blank" (steps: List<Step>) {
   var pad = Pad {}
@@ -182,6 +178,10 @@ test "whatever is done, the caret is in the text, and in the active blank" (step
         to: text.first_chars(max(a, b)).size,
       })
       :pick => pad.insert(passage_for("hi"))
+      :rewrite(a, b, correction, caret) => {
+        changed = text.first_chars(a) + correction.text + text[text.first_chars(b).size..]
+        _ = pad.follow(changed, changed.first_chars(caret).size)
+      }
     }
 
     expect pad.document.text().slice(pad.selection.from, pad.selection.to) is not none

@@ -1,7 +1,6 @@
 // The draft that's open, and what each event in its textarea does.
 import page
 import widgets/toasts
-import ../pad/change
 import ../pad/document { Document }
 import ../pad/history { History }
 import ../pad/pad { Pad }
@@ -87,11 +86,11 @@ pub fn take_input(after: Str, is_composing: Bool) {
   if is_composing { return }
 
   caret = text_field.selection("pad", after)?.to else after.size
-  made = change.between(@current.document.text(), @current.selection, after, caret)
   (before, found) = (@current, @ready)
-  @current.apply(made)
+  made = @current.follow(after, caret)
   @steps.record_edit(before, made, @current)
-  if found is some(abbreviation) and made.ends_word() { expand(abbreviation) }
+  is_at_caret = made.span == before.selection and made.end() == caret
+  if found is some(abbreviation) and made.ends_word() and is_at_caret { expand(abbreviation) }
   save_and_show()
 }
 
