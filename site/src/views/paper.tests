@@ -1,4 +1,4 @@
-import test_tabs { BrowserTab, css, role }
+import test_tabs { BoundingBox, BrowserTab, css, role, wait }
 import ./steps { keys, open_empty_draft, open_snippets, signature, write_snippet }
 
 with test_tabs
@@ -49,6 +49,24 @@ test "a click on any copy of a name edits them all" {
   tab.double_click("Draft")
   keys(tab, "Bo")
   expect tab.texts(css(".paper mark")) == ["Bo", "1", "2", "March 15, 2027", "1", "Bo"]
+}
+
+// Drags the active blank's selected text to the start of a mark.
+fn drag_blank(tab: BrowserTab, to: BoundingBox) {
+  (pad, from) = (tab.bounding_box("Draft"), tab.bounding_box(css(".paper .active")))
+  tab.point_at("Draft", from.x - pad.x + 8.0, from.y - pad.y + 10.0)
+  tab.pointer_down()
+  wait(1s)
+  tab.point_at("Draft", from.x - pad.x + 18.0, from.y - pad.y + 20.0)
+  for x in [2.0, 1.0] { tab.point_at("Draft", to.x - pad.x + x, to.y - pad.y + 10.0) }
+  tab.pointer_up()
+}
+
+test "text that's dragged out of a linked blank lands where it's dropped" {
+  tab = open_empty_draft()
+  keys(tab, "inv $40⇥⇤")
+  drag_blank(tab, tab.bounding_box(css(".paper mark", text: "[Amount]")))
+  expect tab.value("Draft").starts_with("Dear ,\n\nInvoice [Invoice] for $40 is")
 }
 
 fn in_address_blank() -> BrowserTab {
