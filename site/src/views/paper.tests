@@ -69,6 +69,22 @@ test "text that's dragged out of a linked blank lands where it's dropped" {
   expect tab.value("Draft").starts_with("Dear ,\n\nInvoice [Invoice] for $40 is")
 }
 
+test "a drag from any blank to any other changes the copies of both" {
+  from = each(0..3)
+  to = (from + each(1, 2)) % 3
+  var values: List<Text> = ["Hannah", "A-1042", "$40.00"]
+  tab = open_empty_draft()
+  keys(tab, "inv {values.join("⇥")}⇥{"⇤".repeat(3 - from)}")
+  drag_blank(tab, tab.bounding_boxes(css(".paper mark", text: values[to]))[0])
+
+  values[to] = values[from] + values[to]
+  values[from] = ""
+  expect tab.value("Draft")
+    .starts_with("Dear {values[0]},\n\nInvoice {values[1]} for {values[2]} is")
+  expect tab.value("Draft")
+    .contains("quoting {values[1]} as the reference? If you’ve already paid, {values[0]}, please")
+}
+
 fn in_address_blank() -> BrowserTab {
   tab = open_snippets()
   write_snippet(tab, "adr", `To {Address}. Again {Address}.`)
