@@ -15,15 +15,15 @@ pub var draft_id: Text? = none  // It's none until the drafts have loaded.
 pub var current = Pad {}
 pub var steps = History()
 
-// The textarea's text while an input method is composing a word. Changing it then would break the
-// word off, so the pad catches up afterward.
-var composing: Text? = none
+// The textarea's text while a word is being composed or dragged. Changing it then would break the
+// word off, or lose the place to drop it, so the pad catches up afterward.
+var pending: Text? = none
 
-pub live text = @composing else @current.document.text()
-pub live ready = if @composing is none { @current.trigger(shelf.library) } else { none }
+pub live text = @pending else @current.document.text()
+pub live ready = if @pending is none { @current.trigger(shelf.library) } else { none }
 
 // The document as the textarea has it, so that the colors stay in place while a word is composed.
-pub live shown = if @composing is some(after) {
+pub live shown = if @pending is some(after) {
   @current.overtyped(after)
 } else {
   @current.document
@@ -53,7 +53,7 @@ pub fn open_new() { open(page.uuid()) }
 fn open_newest() { open(drafts.newest_first.first() else page.uuid()) }
 
 fn load() {
-  (@current, @steps, @composing) = (Pad.open(@saved), History(), none)
+  (@current, @steps, @pending) = (Pad.open(@saved), History(), none)
   update_field()
 }
 
@@ -76,14 +76,14 @@ pub fn remove_examples() {
 }
 
 pub fn note_selection() {
-  if @composing is none and text_field.selection("pad", @text) is some(selection) {
+  if @pending is none and text_field.selection("pad", @text) is some(selection) {
     @current.select(selection)
   }
 }
 
-pub fn take_input(after: Str, is_composing: Bool) {
-  @composing = if is_composing { after } else { none }
-  if is_composing { return }
+pub fn take_input(after: Str, is_unfinished: Bool) {
+  @pending = if is_unfinished { after } else { none }
+  if is_unfinished { return }
 
   caret = text_field.selection("pad", after)?.to else after.size
   (before, found) = (@current, @ready)
@@ -92,6 +92,10 @@ pub fn take_input(after: Str, is_composing: Bool) {
   is_at_caret = made.span == before.selection and made.end() == caret
   if found is some(abbreviation) and made.ends_word() and is_at_caret { expand(abbreviation) }
   save_and_show()
+}
+
+pub fn catch_up() {
+  if @pending is some(after) { take_input(after, false) }
 }
 
 // Returns false if the pad has no use for the key, which then moves the focus as usual.
@@ -143,7 +147,7 @@ pub fn update_field() { text_field.show("pad", @text, @current.selection) }
 
 // Every change to the pad ends here.
 fn save_and_show() {
-  @composing = none
+  @pending = none
   drafts.save(@draft_id else return, @current.document)
   update_field()
   Window.focus("pad")

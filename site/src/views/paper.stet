@@ -54,7 +54,8 @@ pub view Paper() {
       on.blur={@has_focus = false}
       on.keydown={press(event)}
       on.beforeinput={before_input(event)}
-      on.input={writing.take_input(value, event.is_composing)}
+      on.input={writing.take_input(value, event.is_composing or event.input_type == "deleteByDrag")}
+      on.dragend={writing.catch_up()}
       on.compositionend={writing.take_input(value, false)}
     ></textarea>
     <combobox.Listbox
@@ -86,6 +87,7 @@ fn run_shortcut(key: KeyEvent) {
 
 // Undo can also come from the browser's menu, or from shaking a phone.
 fn before_input(event: TextEvent) {
+  if not event.is_composing { writing.catch_up() }
   match event.input_type {
     "historyUndo" => writing.undo()
     "historyRedo" => writing.redo()
