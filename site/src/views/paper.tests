@@ -51,6 +51,21 @@ test "a click on any copy of a name edits them all" {
   expect tab.texts(css(".paper mark")) == ["Bo", "1", "2", "March 15, 2027", "1", "Bo"]
 }
 
+fn click_end_of_first_blank(tab: BrowserTab) {
+  (pad, blank) = (tab.bounding_box("Draft"), tab.bounding_boxes(css(".paper mark"))[0])
+  tab.point_at("Draft", blank.x + blank.width - pad.x - 2.0, blank.y - pad.y + 10.0)
+  tab.pointer_down()
+  tab.pointer_up()
+}
+
+test "a click on the end of a blank goes into it" {
+  tab = open_empty_draft()
+  keys(tab, "inv Ann⎋")
+  click_end_of_first_blank(tab)
+  keys(tab, "a")
+  expect tab.texts(css(".paper .linked")) == ["Anna", "Anna"]
+}
+
 // Drags the active blank's selected text to the start of a mark.
 fn drag_blank(tab: BrowserTab, to: BoundingBox) {
   (pad, from) = (tab.bounding_box("Draft"), tab.bounding_box(css(".paper .active")))
