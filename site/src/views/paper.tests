@@ -58,9 +58,10 @@ fn click_end_of_first_blank(tab: BrowserTab) {
   tab.pointer_up()
 }
 
-test "a click on the end of a blank goes into it" {
+test "a click on the end of a blank goes into it, whatever came before" {
+  earlier = each("", "⎋", "⇥", "←", "\n⌫", "⎋x⌫")
   tab = open_empty_draft()
-  keys(tab, "inv Ann⎋")
+  keys(tab, "inv Ann{earlier}")
   click_end_of_first_blank(tab)
   keys(tab, "a")
   expect tab.texts(css(".paper .linked")) == ["Anna", "Anna"]
