@@ -30,7 +30,11 @@ pub fn Pad.selected_text(self) -> Text? {
 
 // Notes where the person has put the caret.
 pub fn Pad.select(edit self, selection: Span) {
-  if selection == @selection { return }
+  if selection != @selection { @click(selection) }
+}
+
+// A click counts even where the caret already is, so it can get back into a blank.
+pub fn Pad.click(edit self, selection: Span) {
   @selection = selection
   if @active is some(index) and @document.span_of(index).holds(selection) { return }
   @active =

@@ -6,6 +6,7 @@ import ../pad/history { History }
 import ../pad/pad { Pad }
 import ../pad/trigger { Trigger }
 import ../snippets/snippet { Snippet }
+import ../span { Span }
 import ./drafts
 import ./shelf
 import ./text_field
@@ -75,10 +76,12 @@ pub fn remove_examples() {
   if @saved != @current.document { open_newest() }
 }
 
-pub fn note_selection() {
-  if @pending is none and text_field.selection("pad", @text) is some(selection) {
-    @current.select(selection)
-  }
+pub fn note_selection() { @current.select(settled_selection() else return) }
+
+pub fn note_click() { @current.click(settled_selection() else return) }
+
+fn settled_selection() -> Span? {
+  if @pending is none { text_field.selection("pad", @text) } else { none }
 }
 
 pub fn take_input(after: Str, is_unfinished: Bool) {

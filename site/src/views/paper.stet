@@ -52,6 +52,7 @@ pub view Paper() {
       aria-activedescendant={@list.active_id}
       on.focus={@has_focus = true}
       on.blur={@has_focus = false}
+      on.mouseup={writing.note_click()}
       on.keydown={press(event)}
       on.beforeinput={before_input(event)}
       on.input={writing.take_input(value, event.is_composing or event.input_type == "deleteByDrag")}
