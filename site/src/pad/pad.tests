@@ -105,6 +105,10 @@ test "Tab rests at a passage's end before it goes on to the next" {
   expect after("hi ⇥⇥ two ⇤⇥?⇥1") == "Hi [Name], [Day]. Bye [Name]!? 1[B]/1"
 }
 
+test "Tab stops at the end of a passage that's inside another snippet's wording" {
+  expect after("ty ←←←←← hi Al⇥now⇥?") == "Thank Hi Al, now. Bye Al!? you "
+}
+
 test "while a word is being composed, the other blanks keep their places" {
   var pad = Pad {}
   pad.press("hi ")
