@@ -109,6 +109,23 @@ test "Tab stops at the end of a passage that's inside another snippet's wording"
   expect after("ty ←←←←← hi Al⇥now⇥?") == "Thank Hi Al, now. Bye Al!? you "
 }
 
+test "Tab ends where the passage does, wherever that is, and after edits elsewhere" {
+  var pad = Pad {}
+  pad.press("x ty hi Ann⇥now⇥ y")
+  at = each(0..=33)
+  rest = copy pad.document.text()[at..]
+  pad.rest_at(at)
+  pad.insert(passage_for(each("hi", "two")))
+  pad.press("Bo⇥then⇥")
+  expect pad.document.text()[pad.selection.from..] == rest
+
+  pad.rest_at(0)
+  pad.press("PS")
+  pad.select(Span.at(pad.document.text().cut_text("then").0.size + 1))
+  pad.press("⇥")
+  expect pad.document.text()[pad.selection.from..] == rest
+}
+
 test "while a word is being composed, the other blanks keep their places" {
   var pad = Pad {}
   pad.press("hi ")
