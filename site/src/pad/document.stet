@@ -1,7 +1,7 @@
 // A draft's text, with its linked blanks.
 import json { Json }
 import ../span { Span }
-import ./pieces { Field, Piece, bytes_of, have_fields, splice, text_of }
+import ./pieces { Field, Piece, bytes_of, have_fields, passage_end, splice, text_of }
 import ./places { Place, edited, places_of, relinked }
 
 pub type Document { pub readonly pieces: List<Piece> = [], pub readonly fields: List<Field> = [] }
@@ -127,7 +127,7 @@ pub fn Document.insert(edit self, span: Span, passage: Document) -> Int {
 
   proof places.renumbering(@pieces, old @fields, @pieces, @fields, 0, 0)
   proof places.renumbering(passage.pieces, passage.fields, renumbered, @fields, first, span.from)
-  @pieces = splice(@pieces, @fields, span, renumbered)
+  @pieces = splice(@pieces, @fields, span, renumbered + [passage_end])
   first
 }
 
@@ -183,7 +183,7 @@ pub fn Document.last_of_passage(self, blank: Int) -> Int {
   passage = @field_at(blank)?.passage else return blank
   var last = blank
   for index in blank + 1..@pieces.size {
-    runs_on = index == last + 1 and @pieces[index] is :expanded(_)
+    runs_on = index == last + 1 and @pieces[index] is :expanded(_) and @pieces[index] != passage_end
     if runs_on or @field_at(index)?.passage == passage { last = index }
   }
 

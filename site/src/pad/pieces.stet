@@ -9,6 +9,9 @@ import ./places { edited, places_after, places_before, places_from, places_of }
 pub type Piece = typed(Text) | expanded(Text) | blank(field: Size)
 Piece is Json
 
+// This follows each passage in a draft, and keeps it apart from another snippet's wording.
+pub const passage_end = Piece.expanded("")
+
 pub data Field {
   label: Text,
   value: Text? = none,  // It's none until the blank has been filled in.
@@ -158,7 +161,7 @@ fn joined(pieces: [Piece], fields: [Field]) -> List<Piece> {
       prove kept == kept[..kept.size - 1] + [last]
       kept.pop()
       kept.push(both)
-    } else if piece is :blank(_) or not piece.text(fields).is_empty() {
+    } else if piece != :typed("") {
       kept.push(piece)
     }
   }
@@ -169,7 +172,9 @@ fn joined(pieces: [Piece], fields: [Field]) -> List<Piece> {
 fn Piece.joined_with(self, next: Piece) -> Piece? {
   match (self, next) {
     (:typed(first), :typed(second)) => :typed(first + second)
-    (:expanded(first), :expanded(second)) => :expanded(first + second)
+    (:typed(first), :expanded("")) => :typed(first)  // Typed text ends a passage by itself.
+    (:expanded(first), :expanded(second)) if first.is_empty() == second.is_empty() =>
+      :expanded(first + second)
     else => none
   }
 }
