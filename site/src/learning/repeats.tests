@@ -31,3 +31,16 @@ test "the phrase that saves most comes first, and the rest of a longer one is st
   both = "{nine}\n{eight}"
   expect passages([both, both, eight, eight]) == [[eight, eight, eight, eight], [nine, nine]]
 }
+
+test "a phrase is found even if each part of it is also in some other draft" {
+  offer = "Please let me know if you have any questions."
+  expect passages([
+    offer,
+    offer,
+    offer,
+    offer,
+    "Please let me know if you can come on Friday or at some other time next week",
+    "Ring the front desk on weekdays before five in the afternoon if you have any questions.",
+    "I don't know if you have seen the latest figures from the northern office yet",
+  ]) == [[offer, offer, offer, offer]]
+}
