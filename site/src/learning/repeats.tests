@@ -44,3 +44,14 @@ test "a phrase is found even if each part of it is also in some other draft" {
     "I don't know if you have seen the latest figures from the northern office yet",
   ]) == [[offer, offer, offer, offer]]
 }
+
+type Position = Int where 0 <= it <= 7
+
+test "eight words that are repeated are found, whatever scraps of them are elsewhere" (
+  scraps: List<(Position, Position)>,
+) {
+  words = eight.trim_suffix(".").words().list()
+  phrase = words.join(" ")
+  others = scraps.map(((from, size)) => words[from..].first_items(size).join(" "))
+  expect passages([phrase] + others + [phrase]) == [[phrase, phrase]]
+}
