@@ -9,6 +9,9 @@ pub const min_words = 8
 // The search starts wherever this many tokens in a row are repeated.
 const seed_size = 4
 
+// This many tokens hold a long phrase, even with a mark after each word.
+const longest_seed = min_words * 2
+
 pub data Repeat { columns: List<Column>, words_saved: Int }
 
 // The most useful comes first, and no two of them overlap.
@@ -28,20 +31,42 @@ pub fn find(tokens: [Token]) -> List<Repeat> {
 }
 
 fn candidates(tokens: [Token], is_free: [Bool]) -> List<Repeat> {
-  var found = List<Repeat>(), reached = Set<Column>()
-  for seed in seeds(tokens, is_free) {
-    if reached.has(seed) { continue }
-    grown = alignment.grow(tokens, is_free, seed)
-    for column in grown { reached.add(column) }
-
-    columns = tidy(tokens, grown)
-    words = word_count(tokens, columns)
-    if words >= min_words {
-      found.push(Repeat { columns, words_saved: words * (seed.size - 1) })
+  var found = List<Repeat>(), is_in_repeat = Map<Column, Bool>()
+  var waiting = seeds(tokens, is_free).reversed()
+  while waiting.pop() is some(seed) {
+    if not is_in_repeat.has(seed) {
+      grown = alignment.grow(tokens, is_free, seed)
+      columns = tidy(tokens, grown)
+      words = word_count(tokens, columns)
+      for column in grown { is_in_repeat[column] = words >= min_words }
+      if words >= min_words {
+        found.push(Repeat { columns, words_saved: words * (seed.size - 1) })
+      }
     }
+
+    // Some of the places may share a long phrase, though not all of them do.
+    if not is_in_repeat[seed] { waiting.append(branches(tokens, seed)) }
   }
 
   found
+}
+
+// Sorts a seed's places into smaller groups, by the first token at which they differ.
+fn branches(tokens: [Token], seed: Column) -> List<Column> {
+  for offset in seed_size..longest_seed {
+    var groups = Map<Int, Column>()
+    for at in seed {
+      if tokens.get(at + offset) is some(next) and next.source == tokens[at].source {
+        groups.get_or_insert(next.spelling, []).push(at)
+      }
+    }
+
+    if groups.all((_, group) => group.size < seed.size) {
+      return groups.values().filter(group => group.size > 1)
+    }
+  }
+
+  []
 }
 
 fn seeds(tokens: [Token], is_free: [Bool]) -> List<Column> {
