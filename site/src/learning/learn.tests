@@ -1,3 +1,8 @@
+import ../pad/change { Change }
+import ../pad/pad { Pad }
+import ../pad/passage
+import ../snippets/library { Library }
+
 fn proposals(texts: [Text]) -> List<Proposal> {
   propose(List.filled_by(texts.size, i => Source { draft_id: "draft {i}", text: texts[i] }))
 }
@@ -39,6 +44,31 @@ test "a blank keeps a space that only some passages have before it" {
     "It was left there today, and the key is in it.",
   ]
   expect learned(texts) == [`It was left there today,{Detail} the key is in it.`]
+}
+
+// Expands a proposal in the pad, and types an example's values a key at a time.
+fn retyped(proposal: Proposal, example: Example) -> Text {
+  var sheet = Pad {}
+  sheet.insert(passage.expand(proposal.parts, Library(), _ => ""))
+  while sheet.active_field() is some(field) {
+    value = example.values[field.label]
+    sheet.apply(Change { span: sheet.selection, typed: "" })
+    for key in value.chars {
+      sheet.apply(Change { span: sheet.selection, typed: "{key}" })
+    }
+
+    _ = sheet.go_forward()
+  }
+
+  sheet.document.text()
+}
+
+test "a name and the date on the line below can be typed back into a proposal" {
+  texts = ["Ann\nMarch 3", "Bob\nMarch 9"].map(
+    it => "The goods were counted by {it}\nThey were then signed for by {it}\nKeep this note safe."
+  )
+  proposal = proposals(texts)[0]
+  expect retyped(proposal, proposal.examples[0]) == texts[0]
 }
 
 table Scrap | text: Str {
