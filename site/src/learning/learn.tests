@@ -121,3 +121,13 @@ test "every repeat becomes a snippet that survives the editor" (a: [Edit], b: [E
     }
   }
 }
+
+// A value with a line break would only be typed into the first of its copies.
+test "every passage can be typed back, a line to a blank" (a: [Edit], b: [Edit], c: [Edit]) {
+  for proposal in proposals([edited(a), edited(b), edited(c)].map(it => it.replace(" in ", "\n"))) {
+    for example in proposal.examples {
+      expect example.values.all((_, value) => not value.has('\n'))
+      expect retyped(proposal, example) == example.text
+    }
+  }
+}
