@@ -47,10 +47,10 @@ fn is_substantial(tokens: [Token], sentence: [Column]) -> Bool {
 fn widen_blanks(tokens: [Token], columns: [Column]) -> List<Column> {
   var kept = List<Column>()
   for index, column in columns {
-    is_inner = 0 < index < columns.size - 1
-    if not (is_inner and belongs_in_blank(tokens, columns[index - 1], column, columns[index + 1])) {
-      kept.push(column)
-    }
+    is_absorbed = 0 < index < columns.size - 1
+      and belongs_in_blank(tokens, columns[index - 1], column, columns[index + 1])
+      and is_one_line(tokens, kept[kept.size - 1], columns[index + 1])
+    if not is_absorbed { kept.push(column) }
   }
 
   kept
@@ -64,4 +64,11 @@ fn belongs_in_blank(tokens: [Token], left: Column, column: Column, right: Column
   if token.is_month { return before + after > 0 }
   token.is_word
     and (0 < after < column.size or (0 < before < column.size and not tokens[left[0]].is_word))
+}
+
+// Enter steps out of a blank, so the gap between these columns can only be typed if it's one line.
+fn is_one_line(tokens: [Token], left: Column, right: Column) -> Bool {
+  every row, at in left {
+    not tokens[at + 2..right[row]].any(token => token.starts_line)
+  }
 }
