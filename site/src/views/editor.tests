@@ -66,6 +66,25 @@ test "two tabs can't each save half of a loop" {
   expect second.texts(css(".loop code")) == ["lmk", "sig", "lmk"]
 }
 
+test "an editor that's been left open asks before it undoes another tab's change" {
+  first = open_snippets()
+  first.click("Edit lmk")
+  second = open_tab("/")
+  second.click("Snippets")
+  second.click("Edit lmk")
+  second.type("Text", "Newer")
+  second.click("Save snippet")
+
+  first.type("Title", "Older")
+  first.click("Save snippet")
+  expect second.count(css("article"), showing: "Newer") == 1
+  first.click("Keep editing")
+  expect first.value("Title") == "Older" and second.count(css("article"), showing: "Newer") == 1
+  first.click("Save snippet")
+  first.click("Replace")
+  expect second.count(css("article"), showing: "Older") == 1
+}
+
 test "text that's selected in a draft can be made a snippet" {
   tab = open_snippets()
   tab.click("Write")
