@@ -71,8 +71,23 @@ test "an editor that's been left open asks before it undoes another tab's change
   first.click("Edit lmk")
   second = open_tab("/")
   second.click("Snippets")
-  second.click("Edit lmk")
-  second.type("Text", "Newer")
+  match each("Text", "Title", "made anew", "renamed") {
+    "made anew" => {
+      second.click("Delete lmk")
+      write_snippet(second, "lmk", "Newer")
+    }
+    "renamed" => {
+      second.click("Delete lmk")
+      second.click("Edit ooo")
+      second.type("Abbreviation", "lmk")
+      second.type("Title", "Newer")
+    }
+    field => {
+      second.click("Edit lmk")
+      second.type(field, "Newer")
+    }
+  }
+
   second.click("Save snippet")
 
   first.type("Title", "Older")
