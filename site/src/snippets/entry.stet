@@ -21,6 +21,11 @@ pub fn Entry.for_editing(snippet: Snippet) -> Entry {
   }
 }
 
+// Whether saving would replace something other than the snippet that this was opened from.
+pub fn Entry.is_out_of_date(self, library: Library) -> Bool {
+  @replacing is some(name) and library.find(name) is some(now) and Entry.for_editing(now) != self
+}
+
 // The snippet, if this library would accept it.
 pub fn Entry.to_snippet(self, library: Library) -> Snippet fails Problem {
   parts = template.parse(@source) catch mistake { fail Problem.unreadable(mistake) }

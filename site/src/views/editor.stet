@@ -14,9 +14,12 @@ pub view SnippetEditor(start: Entry) {
   live heading = if start.replacing is none { "New snippet" } else { "Edit snippet" }
 
   // If it can't be saved, the reason is on show in the preview's place.
-  fn save() {
+  action save() {
+    skip if running
+
     @has_tried = true
     snippet = @entry.to_snippet(shelf.library) catch _ { return Window.scroll_into_view("outcome") }
+    if start.is_out_of_date(shelf.library) and not await may_replace_newer() { return }
     shelf.save(snippet, replacing: start.replacing) catch refusal {
       return toasts.show(refusal.message(), kind: :error)
     }
@@ -95,6 +98,16 @@ pub view SnippetEditor(start: Entry) {
       </footer>
     </form>
   </dialog.Dialog>
+}
+
+fn may_replace_newer() -> Bool {
+  await dialog.confirm(
+    "Replace the newer version?",
+    detail: "This snippet has been changed in another tab since you opened it.",
+    accept: "Replace",
+    decline: "Keep editing",
+    is_destructive: true,
+  )
 }
 
 view LoopDiagram(chain: [Text]) {
