@@ -39,6 +39,19 @@ test "deleting a draft can be undone" {
   expect tab.value("Draft") == "Keep me"
 }
 
+test "restoring a draft spares what another tab has written since" {
+  first = open_empty_draft()
+  keys(first, "Old")
+  second = open_tab("/")
+  first.click("Delete draft")
+  wait(1s)
+  keys(second, "New")
+  wait(1s)
+  first.click("Restore")
+  expect first.value("Draft") == "Old"
+  expect first.texts(css(".drafts strong")) == ["New", "Old"]
+}
+
 test "two tabs can take turns at one draft" {
   first = open_empty_draft()
   keys(first, "one")
