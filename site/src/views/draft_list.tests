@@ -39,17 +39,20 @@ test "deleting a draft can be undone" {
   expect tab.value("Draft") == "Keep me"
 }
 
-test "restoring a draft spares what another tab has written since" {
+test "restoring a draft spares what either tab has written since" {
   first = open_empty_draft()
   keys(first, "Old")
   second = open_tab("/")
   first.click("Delete draft")
   wait(1s)
-  keys(second, "New")
+  writer = each(first, second)
+  if each(false, true) { writer.click("New draft") }
+  keys(writer, "New")
   wait(1s)
   first.click("Restore")
+  wait(1s)
   expect first.value("Draft") == "Old"
-  expect first.texts(css(".drafts strong")) == ["New", "Old"]
+  for tab in [first, second] { expect tab.texts(css(".drafts strong")) == ["New", "Old"] }
 }
 
 test "two tabs can take turns at one draft" {
