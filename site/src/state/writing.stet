@@ -66,8 +66,10 @@ pub action delete_draft() {
   drafts.remove(id)
   open_newest()
   if await toasts.show_with_button("Deleted “{draft.title()}”.", "Restore") {
-    drafts.put(id, draft)
-    open(id)
+    // Another tab that had the draft open may have started a new text under its id.
+    free_id = if drafts.all.has(id) { page.uuid() } else { id }
+    drafts.put(free_id, draft)
+    open(free_id)
   }
 }
 
