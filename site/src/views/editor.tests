@@ -53,6 +53,13 @@ test "a half-written snippet isn't lost to Escape" {
   expect tab.value("Text") == "Half"
 }
 
+test "nor to a reload, without the browser asking" {
+  tab = open_snippets()
+  write_snippet(tab, "x", "Half")
+  tab.reload()
+  expect tab.browser_messages() == ["Leave site?"]
+}
+
 test "two tabs can't each save half of a loop" {
   first = open_snippets()
   second = open_tab("/")
