@@ -1,5 +1,5 @@
 import test_tabs { css, open_tab, wait }
-import ./views/steps { keys }
+import ./views/steps { keys, open_snippets, write_snippet }
 
 with test_tabs
 
@@ -38,6 +38,29 @@ test "removing the examples spares one that's been written in, and they don't co
   tab.click("Delete draft")
   tab.reload()
   expect tab.count(css(".drafts li")) == 0
+}
+
+type Work = nothing | opened_editor | half_snippet | snippet | draft
+
+test "the browser asks before the page is left just when work would be lost" {
+  (work, is_full) = (each(Work.all), each(true, false))
+  tab = open_snippets()
+  tab.set_storage_full(is_full)
+  match work {
+    :nothing => {}
+    :opened_editor => tab.click("Edit sig")
+    :half_snippet | :snippet => write_snippet(tab, "x", "Hello")
+    :draft => {
+      tab.click("Write")
+      tab.paste("Draft", "Hello")
+    }
+  }
+
+  if work == :snippet { tab.click("Save snippet") }
+  wait(1s)
+  tab.reload()
+  is_lost = work is :half_snippet | :snippet | :draft and not tab.screen().contains("Hello")
+  expect tab.browser_messages().has("Leave site?") == is_lost
 }
 
 test "every screen fits a phone" {
