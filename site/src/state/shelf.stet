@@ -1,5 +1,6 @@
 // The saved snippets.
 import locale
+import router
 import storage
 import time { Date }
 import widgets/toasts
@@ -17,6 +18,11 @@ pub live library = @saved.value
 pub live by_abbreviation = @library.snippets.sorted_by(it => it.abbreviation.lower_ascii())
 pub live is_unreadable = @saved.is_unreadable
 pub live cannot_save = @saved.has_failed
+
+task guard_unsaved {
+  run while @cannot_save
+  await router.ask_before_leaving("Leave, and lose the snippets that weren’t saved?")
+}
 
 // The passage that these parts expand to at that moment.
 pub fn passage_for(parts: [Part], now: Moment) -> Document {

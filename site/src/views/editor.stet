@@ -1,4 +1,5 @@
 import icons { Icon }
+import router
 import widgets/dialog
 import widgets/toasts
 import ../snippets/entry { Entry }
@@ -12,6 +13,11 @@ pub view SnippetEditor(start: Entry) {
   var has_tried = false
   live problem = @entry.problem(shelf.library)
   live heading = if start.replacing is none { "New snippet" } else { "Edit snippet" }
+
+  task guard_changes {
+    run while @entry != start
+    await router.ask_before_leaving("Leave without saving this snippet?")
+  }
 
   // If it can't be saved, the reason is on show in the preview's place.
   action save() {
