@@ -1,4 +1,6 @@
+import json
 import test_tabs { css, open_tab, wait }
+import ../pad/document { Document }
 import ./steps { keys, open_empty_draft }
 
 with test_tabs
@@ -93,4 +95,23 @@ test "a draft that can't be read is reported and left alone, and the others stil
   keys(tab, "!")
   expect tab.is_visible("1 draft couldn’t be read.") and tab.value("Draft") == "Keep me!"
   expect tab.stored_file("drafts/torn")?.text() == "[1,"
+}
+
+// The browser lays the list out again at each key.
+test "of many drafts, only those in sight are drawn, and the oldest can still be opened" {
+  set_time_limit(120s)
+  tab = open_empty_draft()
+  tab.resize(each(1280, 360), 800)
+  for age in 1..=120 {
+    document = Document.made_of([:typed("No. {age}")], [])
+    draft = Draft { document, edited: Clock.now() - 1m * age }
+    tab.store_file("drafts/{age}", json.encode(draft).bytes)
+  }
+
+  tab.reload()
+  expect tab.count(css(".drafts li button")) < 60
+  tab.focus("Open No. 1")
+  for _ in 1..120 { tab.press("tab") }
+  tab.press("enter")
+  expect tab.value("Draft") == "No. 120"
 }
