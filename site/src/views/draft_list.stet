@@ -19,7 +19,7 @@ pub view DraftList() {
       <p class="muted">"Drafts are kept here as you write, on this device only."</p>
     }
     <ul>
-      for id in drafts.newest_first {
+      for id in drafts.newest_first row_height 80 {
         if drafts.all.get(id) is some(draft) { <Row id={id} draft={draft}/> }
       }
     </ul>
