@@ -57,6 +57,8 @@ fn Pad.rest_at(edit self, offset: Size) {
 
 // Takes in a text field's new text and caret, and returns what was done to it.
 pub fn Pad.follow(edit self, text: Str, caret: Size) -> Change {
+  require text.is_boundary(caret)
+
   before = copy @document
   made = change.between(before.text(), @selection, text, caret)
   if text == before.text() {

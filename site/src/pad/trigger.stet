@@ -10,6 +10,8 @@ pub data Trigger { span: Span, snippet: Snippet }
 
 // The abbreviation that has just been typed before the caret, if there is one.
 pub fn find(text: Str, caret: Size, library: Library) -> Trigger? {
+  require text.is_boundary(caret)
+
   // The bytes that get replaced spell an abbreviation from the library, and aren't in a longer
   // word.
   claim if result is some(Trigger { span, snippet }) {

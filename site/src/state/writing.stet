@@ -24,11 +24,7 @@ pub live text = @pending else @current.document.text()
 pub live ready = if @pending is none { @current.trigger(shelf.library) } else { none }
 
 // The document as the textarea has it, so that the colors stay in place while a word is composed.
-pub live shown = if @pending is some(after) {
-  @current.overtyped(after)
-} else {
-  @current.document
-}
+pub live shown = if @pending is some(after) { @current.overtyped(after) } else { @current.document }
 
 live saved = drafts.all.get(@draft_id else "")?.document else Document()
 
