@@ -1,17 +1,10 @@
-import json
 import test_tabs { css }
-import ../helpers { snippet_of }
-import ./steps { keys, open_snippets, signature, write_snippet }
+import ./steps { keys, open_snippets, saved_text, signature, write_snippet }
 
 with test_tabs
 
 const unreadable = "Your saved snippets couldn’t be read, so these are the starters."
 const not_saving = "This browser isn’t saving your snippets. Export them to keep them."
-
-fn saved_text(entries: [(Str, Str)]) -> Text {
-  snippets = entries.map(((name, source)) => snippet_of(name, source))
-  "\{\"snippets\":{json.encode(snippets)}}"
-}
 
 test "saved snippets are read, with no alert" {
   tab = open_snippets()

@@ -1,5 +1,7 @@
 // Steps that the page tests share.
+import json
 import test_tabs { BrowserTab, open_blank_tab }
+import ../helpers { snippet_of }
 
 pub const signature = "Kind regards,\nMaya Lindqvist\nCustomer Care, Alder & Finch"
 
@@ -16,13 +18,20 @@ pub fn open_snippets() -> BrowserTab {
   tab
 }
 
+// These snippets, as the browser keeps them.
+pub fn saved_text(entries: [(Str, Str)]) -> Text {
+  snippets = entries.map(((name, source)) => snippet_of(name, source))
+  "\{\"snippets\":{json.encode(snippets)}}"
+}
+
 pub fn write_snippet(tab: BrowserTab, abbreviation: Str, source: Str) {
   tab.click("New snippet")
   tab.type("Abbreviation", abbreviation)
   tab.paste("Text", source)
 }
 
-// Types wherever the focus is. ⇥ is Tab, ⇤ is Shift+Tab, ⌫ is Backspace and ⎋ is Escape.
+// Types wherever the focus is. ⇥ is Tab, ⇤ is Shift+Tab, ⌫ is Backspace, ⌦ is Delete, « and »
+// are those two with Ctrl, ↖ is Ctrl+Home and ⎋ is Escape.
 pub fn keys(tab: BrowserTab, typed: Str) {
   for key in typed.chars {
     tab.press(match key {
@@ -31,8 +40,13 @@ pub fn keys(tab: BrowserTab, typed: Str) {
       '⇥' => "tab"
       '⇤' => "shift+tab"
       '⌫' => "backspace"
+      '⌦' => "delete"
+      '«' => "ctrl+backspace"
+      '»' => "ctrl+delete"
+      '↖' => "ctrl+home"
       '⎋' => "escape"
       '←' => "left"
+      '→' => "right"
       '↓' => "down"
       else => "{key}"
     })
