@@ -1,5 +1,6 @@
 import ../helpers { library_of }
 import ./passage
+import ./pieces { Piece }
 
 fn snippets() -> Library {
   library_of([("hi", `Hi {Name}, {Day}. Bye {Name}!`), ("ty", "Thank you"), ("two", `{A}{B}/{A}`)])
@@ -13,7 +14,19 @@ fn Pad.replace_text(edit self, span: Span, typed: Str) {
   _ = @follow(before[..span.from] + typed + before[span.to..], span.from + typed.size)
 }
 
-// ⇥ is Tab, ⇤ is Shift+Tab, ⌫ is Backspace, ⎋ is Escape and ← is Left.
+// One press, which erases the selection, or else up to `count` characters beside the caret.
+fn Pad.erase(edit self, count: Size, is_backward: Bool) {
+  (text, caret) = (@document.text(), @selection.from)
+  beside = if is_backward {
+    Span { from: text.first_chars(max(0, text[..caret].char_count() - count)).size, to: caret }
+  } else {
+    Span { from: caret, to: caret + text[caret..].first_chars(count).size }
+  }
+
+  @replace_text(if @selection.is_empty() { beside } else { @selection }, "")
+}
+
+// ⇥ is Tab, ⇤ is Shift+Tab, ⌫ is Backspace, ⌦ is Delete, ⎋ is Escape and ← is Left.
 fn Pad.press(edit self, keys: Str) {
   for key in keys.chars {
     var before = @document.text()[..@selection.from].char_list()
@@ -23,10 +36,8 @@ fn Pad.press(edit self, keys: Str) {
       '⇤' => _ = @go_back()
       '⎋' => @step_out()
       '←' => @select(Span.at(left))
-      '⌫' => @replace_text(
-        if @selection.is_empty() { Span { ..@selection, from: left } } else { @selection },
-        "",
-      )
+      '⌫' => @erase(1, is_backward: true)
+      '⌦' => @erase(1, is_backward: false)
       else => {
         found = @trigger(snippets())
         @replace_text(@selection, "{key}")
@@ -208,6 +219,82 @@ test "whatever is done, the caret is in the text, and in the active blank" (step
     expect pad.document.text().slice(pad.selection.from, pad.selection.to) is not none
     if pad.active is some(index) {
       expect pad.active_field() is not none and pad.document.span_of(index).holds(pad.selection)
+    }
+  }
+}
+
+// Drafts are drawn as lists of these, so that copies touch each other, and the draft's ends.
+table Bit | text: Str {
+  wording | "n, "
+  name    | "Ann"
+  day     | "né"
+}
+
+type Bits = List<Bit> where it.size <= 5
+
+// The caret is between the two lists, and in no blank.
+fn pad_between(head: [Bit], tail: [Bit]) -> Pad {
+  pieces =
+    (head + tail).map(bit => if bit == :wording { :typed(bit.text) } else { Piece.blank(Int(bit)) })
+  fields = Bit.all.map(bit => Field { label: bit.name, value: bit.text })
+  Pad {
+    document: Document.made_of(pieces, fields),
+    selection: Span.at(head.sum(bit => bit.text.size)),
+  }
+}
+
+fn spelled(bits: [Bit], changed: Bit? = none, text: Str = "") -> Text {
+  bits.map(bit => if bit == changed { "{text}" } else { "{bit.text}" }).join("")
+}
+
+type Stride = Int where 1 <= it <= 7
+
+test "erasing into any copy changes them all, until one more press takes just that one" (
+  head: Bits,
+  tail: Bits,
+  is_backward: Bool,
+  stride: Stride,
+) {
+  bits = head + [Bit.name] + tail
+  caret = if is_backward { head.size + 1 } else { head.size }
+  var pad = pad_between(bits[..caret], bits[caret..]), name = "Ann"
+  while not name.is_empty() {
+    count = min(stride, name.size)
+    pad.erase(count, is_backward)
+    name = if is_backward { name[..name.size - count] } else { name[count..] }
+    expect pad.document.text() == spelled(bits, changed: :name, text: name)
+
+    var retyped = copy pad
+    retyped.press("!")
+    wanted = if is_backward { "{name}!" } else { "!{name}" }
+    expect retyped.document.text() == spelled(bits, changed: :name, text: wanted)
+  }
+
+  pad.erase(stride, is_backward)
+  pad.press("!")
+  expect pad.document.text() == "{spelled(head)}!{spelled(tail)}"
+  expect pad.document.pieces.count(it => it is :blank(_))
+    == (head + tail).count(it => it != :wording)
+}
+
+test "however much each press erases, the blanks that it has left behind are as they were" (
+  head: Bits,
+  tail: Bits,
+  is_backward: Bool,
+  strides: List<Stride>,
+) {
+  var pad = pad_between(head, tail)
+  fields = copy pad.document.fields
+  for stride in strides {
+    pad.erase(stride, is_backward)
+    if pad.active is not none { continue }
+    expect pad.document.fields == fields or pad.document.pieces.is_empty()
+
+    (text, caret) = (pad.document.text(), pad.selection.from)
+    if is_backward {
+      expect spelled(head).starts_with(text[..caret]) and text[caret..] == spelled(tail)
+    } else {
+      expect text[..caret] == spelled(head) and spelled(tail).ends_with(text[caret..])
     }
   }
 }
