@@ -178,6 +178,12 @@ pub fn Document.pieces_holding(self, span: Span) -> List<Int> {
   found
 }
 
+// The filled blank that a stretch of text lies within.
+pub fn Document.filled_blank_around(self, span: Span) -> Int? {
+  if span.is_empty() { return none }
+  @pieces_holding(span).first_where(index => @field_at(index)?.value is not none)
+}
+
 // The last piece of the passage that a blank is in.
 pub fn Document.last_of_passage(self, blank: Int) -> Int {
   passage = @field_at(blank)?.passage else return blank

@@ -37,10 +37,12 @@ pub fn History.record_edit(edit self, before: Pad, change: Change, after: Pad) {
 
 pub fn History.undo(edit self, edit pad: Pad) {
   @steps.undo(edit pad)
+  pad.stop_erasing()
   @burst = none
 }
 
 pub fn History.redo(edit self, edit pad: Pad) {
   @steps.redo(edit pad)
+  pad.stop_erasing()
   @burst = none
 }

@@ -12,6 +12,8 @@ pub data Pad {
   selection: Span = Span.at(0),
   // The piece that takes what's typed. A caret at a blank's edge could be in it or beside it.
   active: Int? = none,
+  // What the active blank held when erasing came into it from outside, for as long as that goes on.
+  before_erasing: Text? = none,
 }
 
 pub fn Pad.open(document: Document) -> Pad {
@@ -36,6 +38,7 @@ pub fn Pad.select(edit self, selection: Span) {
 // A click counts even where the caret already is, so it can get back into a blank.
 pub fn Pad.click(edit self, selection: Span) {
   @selection = selection
+  @stop_erasing()
   if @active is some(index) and @document.span_of(index).holds(selection) { return }
   @active =
     @document.pieces_holding(selection).first_where(index => @document.field_at(index) is not none)
@@ -44,6 +47,7 @@ pub fn Pad.click(edit self, selection: Span) {
 pub fn Pad.enter(edit self, index: Int) {
   @active = index
   @selection = @document.span_of(index)
+  @stop_erasing()
 }
 
 pub fn Pad.step_out(edit self) {
@@ -53,7 +57,10 @@ pub fn Pad.step_out(edit self) {
 fn Pad.rest_at(edit self, offset: Size) {
   @active = none
   @selection = Span.at(offset)
+  @stop_erasing()
 }
+
+pub fn Pad.stop_erasing(edit self) { @before_erasing = none }
 
 // Takes in a text field's new text and caret, and returns what was done to it.
 pub fn Pad.follow(edit self, text: Str, caret: Size) -> Change {
@@ -73,36 +80,41 @@ pub fn Pad.follow(edit self, text: Str, caret: Size) -> Change {
   if caret == made.end() { return made }
   if text == @document.text() {
     @select(Span.at(caret))
+  } else if @document.pieces != before.pieces {
+    return made  // A whole copy has gone, and the caret is left in its place.
   } else if caret <= made.span.from {
-    @return_to(caret, before)
+    @select(Span.at(@relocated(caret, before)))
   } else if caret > made.end() {
-    @return_to(caret - made.end() + made.span.to, before)
+    @select(Span.at(@relocated(caret - made.end() + made.span.to, before)))
   }
 
   made
 }
 
-// Puts the caret where this offset has gone, now that a blank of `before` has been filled.
-fn Pad.return_to(edit self, offset: Size, before: Document) {
+// Where this offset has gone, now that a blank of `before` has been filled.
+fn Pad.relocated(self, offset: Size, before: Document) -> Size {
   index = before.pieces_holding(Span.at(offset))[0]
   (was, now) = (before.span_of(index), @document.span_of(index))
   head = before.text()[was.from..offset].common_prefix(@document.text()[now.from..now.to])
-  @select(Span.at(if offset == was.to { now.to } else { now.from + head.size }))
+  if offset == was.to { now.to } else { now.from + head.size }
 }
 
-// Only the active blank passes an edit on to its links. Otherwise, backspacing over "Thanks, Ann"
-// would take the name out of "Dear Ann" too.
+// An edit within a blank goes to all its copies, and any other is made just where it is.
 pub fn Pad.apply(edit self, change: Change) {
   spec before = old @document
+  spec target = (old self).target_of(change)
+  spec goes_through = (old self).goes_through(change)
 
-  // What's typed in the active blank goes to its field, and so to every copy.
-  claim if old @active is some(index)
+  // What's typed or erased in a blank goes to its field, and so to every copy.
+  claim if target is some(index)
+      and not goes_through
       and before.field_at(index)?.value is some(value)
       and before.span_of(index) returns blank
       and blank.holds(change.span)
       and not steps_out(change, blank)
       and not (change.typed == "\n" and change.span == blank) {
-    @document.pieces == before.pieces
+    @active == index
+      and @document.pieces == before.pieces
       and @document.pieces[index].text(@document.fields).bytes
         == value.bytes[..change.span.from - blank.from]
           + change.typed.bytes
@@ -139,13 +151,76 @@ pub fn Pad.apply(edit self, change: Change) {
         or @document.places() == edited(before.places(), from, to, change.typed.size, []))
   }
 
-  // No field but the active blank's ever changes.
+  // No other blank's field ever changes.
   claim every number, field in @document.fields {
     before.fields.get(number) == field
-      or (old @active is some(index) and before.pieces.get(index) == :blank(number))
+      or (target is some(index) and before.pieces.get(index) == :blank(number))
   }
 
+  // Erasing that comes into a blank keeps what it held, for as long as it stays there.
+  claim if target is some(index) and @active == index {
+    @before_erasing
+      == if not change.typed.is_empty() {
+        none
+      } else if old @active == index {
+        old @before_erasing
+      } else {
+        before.field_at(index)?.value
+      }
+  }
+
+  // Once it has gone right through, each copy that's left holds that text again.
+  claim if goes_through and old @active is some(index) and before.pieces[index] is :blank(number) {
+    @document.pieces.is_empty() or @document.fields[number].value == old @before_erasing
+  }
+
+  if @goes_through(change) { return @remove_copy(change.span) }
+  if @target_of(change) is some(index) and index != @active {
+    @active = index
+    @before_erasing = @document.field_at(index)?.value
+  }
+
+  if not change.typed.is_empty() { @stop_erasing() }
   if @active is some(index) and @edit_blank(index, change) { return }
+  @overwrite(change)
+}
+
+// The blank that a change is offered to. An empty one doesn't let erasing into its neighbor.
+pub fn Pad.target_of(self, change: Change) -> Int? {
+  if change.typed.is_empty() and @active_field()?.value == "" { return @active }
+  @document.filled_blank_around(change.span) else @active
+}
+
+// Whether erasing that came into the active blank from outside now goes out of its other side.
+pub fn Pad.goes_through(self, change: Change) -> Bool {
+  if @before_erasing is none or not change.typed.is_empty() { return false }
+  blank = @document.span_of(@active else return false)
+  blank.is_empty() or (change.span.holds(blank) and change.span != blank)
+}
+
+// Gives the other copies their text back, so that backspacing over "Thanks, Ann" doesn't take the
+// name out of "Dear Ann" too. If this copy is empty already, nothing else is erased with it.
+fn Pad.remove_copy(edit self, erased: Span) {
+  (some(index), some(text)) = (@active, copy @before_erasing) else panic("no copy is being erased")
+  before = copy @document
+  @document.fill(index, text)
+  span = if before.span_of(index).is_empty() {
+    @document.span_of(index)
+  } else {
+    Span { from: @relocated(erased.from, before), to: @relocated(erased.to, before) }
+  }
+
+  @overwrite(Change { span, typed: "" })
+}
+
+// At an end of the draft, the press that removes a copy has no text to erase, so a text field
+// reports no edit for it. This stands in for that edit.
+pub fn Pad.erasure_past_end(self, is_backward: Bool) -> Change? {
+  made = Change { span: Span.at(if is_backward { 0 } else { @document.text().size }), typed: "" }
+  if made.span == @selection and @goes_through(made) { made } else { none }
+}
+
+fn Pad.overwrite(edit self, change: Change) {
   @document.overwrite(change.span, change.typed)
   @rest_at(change.end())
 }
@@ -159,7 +234,8 @@ pub spec fn steps_out(change: Change, blank: Span) -> Bool {
 }
 
 pub spec fn Pad.is_outside_blank(self, change: Change) -> Bool {
-  index = @active else return true
+  if @goes_through(change) { return false }
+  index = @target_of(change) else return true
   field = @document.field_at(index) else return false
   blank = @document.span_of(index)
   if blank.holds(change.span) {

@@ -16,6 +16,7 @@ fn Pad.replace_text(edit self, span: Span, typed: Str) {
 
 // One press, which erases the selection, or else up to `count` characters beside the caret.
 fn Pad.erase(edit self, count: Size, is_backward: Bool) {
+  if @erasure_past_end(is_backward) is some(made) { return @apply(made) }
   (text, caret) = (@document.text(), @selection.from)
   beside = if is_backward {
     Span { from: text.first_chars(max(0, text[..caret].char_count() - count)).size, to: caret }
@@ -74,11 +75,12 @@ test "any copy can be edited later" {
 }
 
 test "backspacing over a copy from outside leaves the other alone" {
-  expect after("hi Ann⇥⇥⌫⌫⌫⌫") == "Hi Ann, [Day]. Bye "
+  expect after("hi Ann⇥⇥⌫⌫⌫⌫⌫") == "Hi Ann, [Day]. Bye "
 }
 
 test "one Backspace too many stays in the blank" {
   expect after("hi Al⌫⌫⌫⌫Bo") == "Hi Bo, [Day]. Bye Bo!"
+  expect after("two a⇥b⌫⌫⌫c") == "ac/a"
 }
 
 test "Escape or a new line steps out of a blank, and Enter skips one that's unfilled" {
@@ -151,6 +153,13 @@ test "a name reaches every copy if its composing is ended by a tap elsewhere" {
   _ = pad.follow("Hi Ann, [Day]. Bye [Name]!", "Hi Ann, [Day]. Bye".size)
   pad.press(",⇤now")
   expect pad.document.text() == "Hi Ann, now. Bye, Ann!"
+}
+
+test "a name that's composed anew from outside, as a phone corrects it, reaches every copy" {
+  var pad = Pad {}
+  pad.press("hi Annn⎋")
+  _ = pad.follow("Hi Anna, [Day]. Bye Annn!", "Hi Anna".size)
+  expect pad.document.text() == "Hi Anna, [Day]. Bye Anna!"
 }
 
 table Correction | text: Str {

@@ -1,6 +1,7 @@
 // The draft that's open, and what each event in its textarea does.
 import page
 import widgets/toasts
+import ../pad/change { Change }
 import ../pad/document { Document }
 import ../pad/history { History }
 import ../pad/pad { Pad }
@@ -97,6 +98,16 @@ pub fn take_input(after: Str, is_unfinished: Bool) {
 
 pub fn catch_up() {
   if @pending is some(after) { take_input(after, false) }
+}
+
+pub fn stop_erasing() { @current.stop_erasing() }
+
+// Makes an edit that the textarea wouldn't.
+pub fn apply(change: Change) {
+  before = copy @current
+  @current.apply(change)
+  @steps.record_edit(before, change, @current)
+  save_and_show()
 }
 
 // Returns false if the pad has no use for the key, which then moves the focus as usual.

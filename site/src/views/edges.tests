@@ -9,6 +9,7 @@ fn after(typed: Str) -> BrowserTab {
   tab.store(:unsent, "snippets", saved_text([
     ("hi", `Dear {Name}, thanks {Name}`),
     ("nn", `{Name} is in. Thanks, {Name}.`),
+    ("two", `{Name}{Name}`),
   ]))
   keys(tab, typed)
   tab
@@ -35,4 +36,54 @@ test "Delete goes right through a copy, and the other gets its text back" {
   expect tab.value("Draft") == "Dearnn, thanks nn"
   keys(tab, "⌦⌦⌦")
   expect tab.value("Draft") == "Dear, thanks Ann"
+}
+
+test "erasing goes through a copy at either end of the draft, and is undone in one step" {
+  (start, erasing, left) = each(
+    ("nn Ann⎋", "⌫⌫⌫⌫⌫", " is in. Thanks, Ann."),
+    ("hi Ann⇥←←←←", "⌦⌦⌦⌦⌦⌦", "Dear Ann, thanks"),
+    ("two Ann⇥", "⌫⌫⌫⌫", "Ann"),
+  )
+  tab = after(start)
+  whole = tab.value("Draft")
+  keys(tab, erasing)
+  expect tab.value("Draft") == left and tab.texts(css(".paper mark")) == ["Ann"]
+  tab.press("ctrl+z")
+  expect tab.value("Draft") == whole and tab.texts(css(".paper mark")) == ["Ann", "Ann"]
+}
+
+test "erasing goes into a copy and through it a word at a time" {
+  tab = after("hi Ann Lee⇥«")
+  expect tab.value("Draft") == "Dear Ann , thanks Ann "
+  keys(tab, "««")
+  expect tab.value("Draft") == "Dear Ann Lee, thanks "
+}
+
+test "a word that runs on past the copy takes it, and the other gets its text back" {
+  tab = after("hi Ann⎋ie↖→→→→⌦⌦»")
+  expect tab.value("Draft") == "Dear, thanks Ann"
+}
+
+type Interruption = typing | arrows | idle_key | click | button | undo
+
+test "after any other key or click, one press too many does nothing" {
+  interruption = each(Interruption.all)
+  tab = after("hi Ann⇥⌫")
+  match interruption {
+    :typing => keys(tab, "x")
+    :arrows => keys(tab, "←→")
+    :idle_key => keys(tab, "→")
+    :click => tab.click("Draft")
+    :button => {
+      tab.click("Copy")
+      tab.focus("Draft")
+    }
+    :undo => {
+      keys(tab, "x")
+      tab.press("ctrl+z")
+    }
+  }
+
+  keys(tab, "⌫⌫⌫⌫⌫Bo")
+  expect tab.value("Draft") == "Dear Bo, thanks Bo"
 }

@@ -25,6 +25,7 @@ pub view Paper() {
 
   fn press(key: KeyEvent) {
     writing.note_selection()
+    if not may_erase(key) { writing.stop_erasing() }
     if key.ctrl or key.meta or key.alt { return run_shortcut(key) }
     if key.key == "Tab" {
       if press_tab(key.shift) { key.prevent_default() }
@@ -51,7 +52,10 @@ pub view Paper() {
       aria-controls={@list.id}
       aria-activedescendant={@list.active_id}
       on.focus={@has_focus = true}
-      on.blur={@has_focus = false}
+      on.blur={
+        @has_focus = false
+        writing.stop_erasing()
+      }
       on.mouseup={writing.note_click()}
       on.keydown={press(event)}
       on.beforeinput={before_input(event)}
@@ -76,6 +80,12 @@ fn connect() {
   document.on_selectionchange(_ => writing.note_selection())
 }
 
+// A phone's keyboard doesn't say which key it was, and a Mac erases with Ctrl+H, D and K too.
+fn may_erase(key: KeyEvent) -> Bool {
+  key.key is "Backspace" | "Delete" | "Control" | "Alt" | "Meta" | "Shift" | "Unidentified"
+    or (key.ctrl and key.key is "h" | "d" | "k")
+}
+
 fn run_shortcut(key: KeyEvent) {
   match shortcuts.keys_of(key) else return {
     "mod+z" => writing.undo()
@@ -92,7 +102,11 @@ fn before_input(event: TextEvent) {
   match event.input_type {
     "historyUndo" => writing.undo()
     "historyRedo" => writing.redo()
-    else => return writing.note_selection()
+    kind => {
+      writing.note_selection()
+      if not kind.starts_with("delete") { return }
+      writing.apply(writing.current.erasure_past_end(kind.ends_with("Backward")) else return)
+    }
   }
 
   event.prevent_default()
