@@ -87,3 +87,13 @@ test "after any other key or click, one press too many does nothing" {
   keys(tab, "⌫⌫⌫⌫⌫Bo")
   expect tab.value("Draft") == "Dear Bo, thanks Bo"
 }
+
+test "the page says when a selection's edge unlinks a copy, and Undo links it again" {
+  tab = after("hi Ann⎋→⇠⇠⌫")
+  expect tab.value("Draft") == "Dear An thanks Ann"
+  expect tab.is_visible("A copy of Name is no longer linked.")
+  tab.press("ctrl+z")
+  expect tab.value("Draft") == "Dear Ann, thanks Ann"
+  keys(tab, "←l")
+  expect tab.value("Draft") == "Dear Anln, thanks Anln"
+}

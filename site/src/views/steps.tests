@@ -31,7 +31,7 @@ pub fn write_snippet(tab: BrowserTab, abbreviation: Str, source: Str) {
 }
 
 // Types wherever the focus is. ⇥ is Tab, ⇤ is Shift+Tab, ⌫ is Backspace, ⌦ is Delete, « and »
-// are those two with Ctrl, ↖ is Ctrl+Home and ⎋ is Escape.
+// are those two with Ctrl, ↖ is Ctrl+Home, ⇠ is Shift+Left and ⎋ is Escape.
 pub fn keys(tab: BrowserTab, typed: Str) {
   for key in typed.chars {
     tab.press(match key {
@@ -46,6 +46,7 @@ pub fn keys(tab: BrowserTab, typed: Str) {
       '↖' => "ctrl+home"
       '⎋' => "escape"
       '←' => "left"
+      '⇠' => "shift+left"
       '→' => "right"
       '↓' => "down"
       else => "{key}"
