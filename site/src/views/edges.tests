@@ -1,5 +1,5 @@
 // What the keys do at a blank's edges.
-import test_tabs { BrowserTab, css }
+import test_tabs { BrowserTab, css, wait }
 import ./steps { keys, open_empty_draft, saved_text }
 
 with test_tabs
@@ -9,6 +9,7 @@ fn after(typed: Str) -> BrowserTab {
   tab.store(:unsent, "snippets", saved_text([
     ("hi", `Dear {Name}, thanks {Name}`),
     ("nn", `{Name} is in. Thanks, {Name}.`),
+    ("mix", `{Name}, {Day}, {Name}, {Day}, {Place}.`),
     ("two", `{Name}{Name}`),
   ]))
   keys(tab, typed)
@@ -96,4 +97,40 @@ test "the page says when a selection's edge unlinks a copy, and Undo links it ag
   expect tab.value("Draft") == "Dear Ann, thanks Ann"
   keys(tab, "←l")
   expect tab.value("Draft") == "Dear Anln, thanks Anln"
+}
+
+type Replacement = erasing | typing | cutting | pasting | snippet
+
+// Replaces `count` characters, which end `back` characters before the draft does.
+fn replace_stretch(tab: BrowserTab, back: Size, count: Size, replacement: Replacement) {
+  tab.press("ctrl+end")
+  keys(tab, "←".repeat(back) + "⇠".repeat(count))
+  match replacement {
+    :erasing => keys(tab, "⌦")
+    :typing => keys(tab, "-")
+    :cutting => tab.press("ctrl+x")
+    :pasting => tab.paste("Draft", "--")
+    :snippet => tab.click("Insert two")
+  }
+}
+
+test "however a selection is replaced, the page names just the linked blanks that it cuts into" {
+  set_time_limit(120s)
+  replacement = each(Replacement.all)
+  tab = after("mix Ann⇥now⇥Ely⇥")
+  cases: List<(Size, Size, List<Text>)> = [
+    (0, 2, []),  // Part of Place, which has no other copy.
+    (5, 5, []),  // All of a copy.
+    (5, 2, ["Day"]),
+    (8, 2, ["Day"]),
+    (8, 4, ["Name", "Day"]),
+    (8, 9, ["Day"]),  // Part of each of its copies.
+  ]
+  for (back, count, named) in cases {
+    replace_stretch(tab, back, count, replacement)
+    expect tab.texts(css("[data-kind]")) == named.map(it => "A copy of {it} is no longer linked.")
+    tab.press("ctrl+z")
+    expect tab.value("Draft") == "Ann, now, Ann, now, Ely."
+    wait(10s)
+  }
 }
