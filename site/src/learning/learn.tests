@@ -49,12 +49,12 @@ test "a blank keeps a space that only some passages have before it" {
 // Expands a proposal in the pad, and types an example's values a key at a time.
 fn retyped(proposal: Proposal, example: Example) -> Text {
   var sheet = Pad {}
-  sheet.insert(passage.expand(proposal.parts, Library(), _ => ""))
+  _ = sheet.insert(passage.expand(proposal.parts, Library(), _ => ""))
   while sheet.active_field() is some(field) {
     value = example.values[field.label]
-    sheet.apply(Change { span: sheet.selection, typed: "" })
+    _ = sheet.apply(Change { span: sheet.selection, typed: "" })
     for key in value.chars {
-      sheet.apply(Change { span: sheet.selection, typed: "{key}" })
+      _ = sheet.apply(Change { span: sheet.selection, typed: "{key}" })
     }
 
     _ = sheet.go_forward()

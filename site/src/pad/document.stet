@@ -184,6 +184,32 @@ pub fn Document.filled_blank_around(self, span: Span) -> Int? {
   @pieces_holding(span).first_where(index => @field_at(index)?.value is not none)
 }
 
+// The blank that has some of its text on each side of an offset.
+fn Document.blank_across(self, offset: Size) -> Int? {
+  var from: Size = 0
+  for index, piece in @pieces {
+    to = from + piece.text(@fields).size
+    if piece is :blank(_) and from < offset < to { return index }
+    from = to
+  }
+
+  none
+}
+
+// The names of the linked blanks that would leave part of a copy behind, if a span were replaced.
+pub fn Document.unlinked_by(self, span: Span) -> List<Text> {
+  var labels = List<Text>()
+  for offset in [span.from, span.to] {
+    if @blank_across(offset) is some(index)
+        and @field_at(index) is some(field)
+        and @link_count(index) > 1 {
+      labels.push_unique(field.label)
+    }
+  }
+
+  labels
+}
+
 // The last piece of the passage that a blank is in.
 pub fn Document.last_of_passage(self, blank: Int) -> Int {
   passage = @field_at(blank)?.passage else return blank

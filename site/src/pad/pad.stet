@@ -62,33 +62,33 @@ fn Pad.rest_at(edit self, offset: Size) {
 
 pub fn Pad.stop_erasing(edit self) { @before_erasing = none }
 
-// Takes in a text field's new text and caret, and returns what was done to it.
-pub fn Pad.follow(edit self, text: Str, caret: Size) -> Change {
+// Takes in a text field's new text and caret. Returns what was done to it, and what that unlinked.
+pub fn Pad.follow(edit self, text: Str, caret: Size) -> (Change, List<Text>) {
   require text.is_boundary(caret)
 
   before = copy @document
   made = change.between(before.text(), @selection, text, caret)
   if text == before.text() {
     @select(Span.at(caret))
-    return made
+    return (made, [])
   }
 
   // A correction that's made elsewhere counts as if the caret had been put there first.
   if made.span.to < @selection.from or @selection.to < made.span.from { @select(made.span) }
-  @apply(made)
+  unlinked = @apply(made)
 
-  if caret == made.end() { return made }
+  if caret == made.end() { return (made, unlinked) }
   if text == @document.text() {
     @select(Span.at(caret))
   } else if @document.pieces != before.pieces {
-    return made  // A whole copy has gone, and the caret is left in its place.
+    return (made, unlinked)  // A whole copy has gone, and the caret is left in its place.
   } else if caret <= made.span.from {
     @select(Span.at(@relocated(caret, before)))
   } else if caret > made.end() {
     @select(Span.at(@relocated(caret - made.end() + made.span.to, before)))
   }
 
-  made
+  (made, unlinked)
 }
 
 // Where this offset has gone, now that a blank of `before` has been filled.
@@ -99,8 +99,9 @@ fn Pad.relocated(self, offset: Size, before: Document) -> Size {
   if offset == was.to { now.to } else { now.from + head.size }
 }
 
-// An edit within a blank goes to all its copies, and any other is made just where it is.
-pub fn Pad.apply(edit self, change: Change) {
+// An edit within a blank goes to all its copies, and any other is made just where it is. Returns
+// the names of the blanks that have had a copy unlinked, which the person has to be told.
+pub fn Pad.apply(edit self, change: Change) -> List<Text> {
   spec before = old @document
   spec target = (old self).target_of(change)
   spec goes_through = (old self).goes_through(change)
@@ -181,7 +182,7 @@ pub fn Pad.apply(edit self, change: Change) {
   }
 
   if not change.typed.is_empty() { @stop_erasing() }
-  if @active is some(index) and @edit_blank(index, change) { return }
+  if @active is some(index) and @edit_blank(index, change) { return [] }
   @overwrite(change)
 }
 
@@ -200,7 +201,7 @@ pub fn Pad.goes_through(self, change: Change) -> Bool {
 
 // Gives the other copies their text back, so that backspacing over "Thanks, Ann" doesn't take the
 // name out of "Dear Ann" too. If this copy is empty already, nothing else is erased with it.
-fn Pad.remove_copy(edit self, erased: Span) {
+fn Pad.remove_copy(edit self, erased: Span) -> List<Text> {
   (some(index), some(text)) = (@active, copy @before_erasing) else panic("no copy is being erased")
   before = copy @document
   @document.fill(index, text)
@@ -220,9 +221,11 @@ pub fn Pad.erasure_past_end(self, is_backward: Bool) -> Change? {
   if made.span == @selection and @goes_through(made) { made } else { none }
 }
 
-fn Pad.overwrite(edit self, change: Change) {
+fn Pad.overwrite(edit self, change: Change) -> List<Text> {
+  unlinked = @document.unlinked_by(change.span)
   @document.overwrite(change.span, change.typed)
   @rest_at(change.end())
+  unlinked
 }
 
 // Enter at either end of a blank starts a line beside that one copy. Otherwise, a new paragraph
@@ -364,17 +367,20 @@ pub fn Pad.expand(edit self, abbreviation: Span, passage: Document) {
 }
 
 // Puts a passage at the caret, apart from the word before it. If that's in a blank, it goes after
-// the blank's own passage.
-pub fn Pad.insert(edit self, passage: Document) {
+// the blank's own passage. Returns what it unlinked, as `apply` does.
+pub fn Pad.insert(edit self, passage: Document) -> List<Text> {
   if @active is some(index) {
     @rest_at(@document.span_of(@document.last_of_passage(index)).to)
   }
 
+  unlinked = @document.unlinked_by(@selection)
   if @document.text().get(@selection.from - 1) is some(before) and not before.is_space() {
-    @apply(Change { span: @selection, typed: if passage.text().has('\n') { "\n\n" } else { " " } })
+    gap = if passage.text().has('\n') { "\n\n" } else { " " }
+    _ = @overwrite(Change { span: @selection, typed: gap })
   }
 
   @put(@selection, passage)
+  unlinked
 }
 
 fn Pad.put(edit self, span: Span, passage: Document) {

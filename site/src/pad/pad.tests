@@ -16,7 +16,11 @@ fn Pad.replace_text(edit self, span: Span, typed: Str) {
 
 // One press, which erases the selection, or else up to `count` characters beside the caret.
 fn Pad.erase(edit self, count: Size, is_backward: Bool) {
-  if @erasure_past_end(is_backward) is some(made) { return @apply(made) }
+  if @erasure_past_end(is_backward) is some(made) {
+    expect @apply(made) == []
+    return
+  }
+
   (text, caret) = (@document.text(), @selection.from)
   beside = if is_backward {
     Span { from: text.first_chars(max(0, text[..caret].char_count() - count)).size, to: caret }
@@ -109,7 +113,7 @@ test "Tab and Shift+Tab run out, so the keyboard isn't trapped" {
 test "a snippet that's picked goes after the passage that's being filled in" {
   var pad = Pad {}
   pad.press("hi Ann")
-  pad.insert(passage_for("two"))
+  _ = pad.insert(passage_for("two"))
   pad.press("1")
   expect pad.document.text() == "Hi Ann, [Day]. Bye Ann! 1[B]/1"
 }
@@ -128,7 +132,7 @@ test "Tab ends where the passage does, wherever that is, and after edits elsewhe
   at = each(0..=33)
   rest = copy pad.document.text()[at..]
   pad.rest_at(at)
-  pad.insert(passage_for(each("hi", "two")))
+  _ = pad.insert(passage_for(each("hi", "two")))
   pad.press("Bo⇥then⇥")
   expect pad.document.text()[pad.selection.from..] == rest
 
@@ -218,7 +222,7 @@ test "whatever is done, the caret is in the text, and in the active blank" (step
         from: text.first_chars(min(a, b)).size,
         to: text.first_chars(max(a, b)).size,
       })
-      :pick => pad.insert(passage_for("hi"))
+      :pick => _ = pad.insert(passage_for("hi"))
       :rewrite(a, b, correction, caret) => {
         changed = text.first_chars(a) + correction.text + text[text.first_chars(b).size..]
         _ = pad.follow(changed, changed.first_chars(caret).size)

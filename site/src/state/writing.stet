@@ -89,11 +89,16 @@ pub fn take_input(after: Str, is_unfinished: Bool) {
 
   caret = text_field.selection("pad", after)?.to else after.size
   (before, found) = (@current, @ready)
-  made = @current.follow(after, caret)
+  (made, unlinked) = @current.follow(after, caret)
+  report_unlinked(unlinked)
   @steps.record_edit(before, made, @current)
   is_at_caret = made.span == before.selection and made.end() == caret
   if found is some(abbreviation) and made.ends_word() and is_at_caret { expand(abbreviation) }
   save_and_show()
+}
+
+fn report_unlinked(labels: [Text]) {
+  for label in labels { toasts.show("A copy of {label} is no longer linked.", kind: :warning) }
 }
 
 pub fn catch_up() {
@@ -105,7 +110,7 @@ pub fn stop_erasing() { @current.stop_erasing() }
 // Makes an edit that the textarea wouldn't.
 pub fn apply(change: Change) {
   before = copy @current
-  @current.apply(change)
+  report_unlinked(@current.apply(change))
   @steps.record_edit(before, change, @current)
   save_and_show()
 }
@@ -136,7 +141,7 @@ pub fn step_out() {
 
 pub fn insert(snippet: Snippet) {
   @steps.record(@current)
-  @current.insert(shelf.passage_for(snippet.parts, Clock.now()))
+  report_unlinked(@current.insert(shelf.passage_for(snippet.parts, Clock.now())))
   save_and_show()
 }
 

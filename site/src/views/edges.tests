@@ -1,6 +1,6 @@
 // What the keys do at a blank's edges.
 import test_tabs { BrowserTab, css, wait }
-import ./steps { keys, open_empty_draft, saved_text }
+import ./steps { keys, notices, open_empty_draft, saved_text }
 
 with test_tabs
 
@@ -128,9 +128,15 @@ test "however a selection is replaced, the page names just the linked blanks tha
   ]
   for (back, count, named) in cases {
     replace_stretch(tab, back, count, replacement)
-    expect tab.texts(css("[data-kind]")) == named.map(it => "A copy of {it} is no longer linked.")
+    expect notices(tab) == named.map(it => "A copy of {it} is no longer linked.")
     tab.press("ctrl+z")
     expect tab.value("Draft") == "Ann, now, Ann, now, Ely."
     wait(10s)
   }
+}
+
+test "the page says so too when an erased word runs over a copy's edge" {
+  tab = after("hi Ann Lee⇥s«")
+  expect tab.value("Draft") == "Dear Ann Lee, thanks Ann "
+  expect tab.is_visible("A copy of Name is no longer linked.")
 }

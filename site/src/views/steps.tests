@@ -1,6 +1,6 @@
 // Steps that the page tests share.
 import json
-import test_tabs { BrowserTab, open_blank_tab }
+import test_tabs { BrowserTab, css, open_blank_tab }
 import ../helpers { snippet_of }
 
 pub const signature = "Kind regards,\nMaya Lindqvist\nCustomer Care, Alder & Finch"
@@ -28,6 +28,11 @@ pub fn write_snippet(tab: BrowserTab, abbreviation: Str, source: Str) {
   tab.click("New snippet")
   tab.type("Abbreviation", abbreviation)
   tab.paste("Text", source)
+}
+
+// What the toasts say, oldest first and without their buttons.
+pub fn notices(tab: BrowserTab) -> List<Text> {
+  tab.texts(css("[data-kind]")).map(text => "{text.trim_suffix(" ×")}").reversed()
 }
 
 // Types wherever the focus is. ⇥ is Tab, ⇤ is Shift+Tab, ⌫ is Backspace, ⌦ is Delete, « and »
