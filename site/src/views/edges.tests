@@ -8,6 +8,7 @@ fn after(typed: Str) -> BrowserTab {
   tab = open_empty_draft()
   tab.store(:unsent, "snippets", saved_text([
     ("hi", `Dear {Name}, thanks {Name}`),
+    ("ad", `To {Address}. Again {Address}.`),
     ("nn", `{Name} is in. Thanks, {Name}.`),
     ("mix", `{Name}, {Day}, {Name}, {Day}, {Place}.`),
     ("two", `{Name}{Name}`),
@@ -139,4 +140,9 @@ test "the page says so too when an erased word runs over a copy's edge" {
   tab = after("hi Ann Lee⇥s«")
   expect tab.value("Draft") == "Dear Ann Lee, thanks Ann "
   expect tab.is_visible("A copy of Name is no longer linked.")
+}
+
+test "Shift+Enter gives every copy a second line" {
+  expect after("ad 1 High St↵Leeds").value("Draft")
+    == "To 1 High St\nLeeds. Again 1 High St\nLeeds."
 }

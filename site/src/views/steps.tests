@@ -35,13 +35,13 @@ pub fn notices(tab: BrowserTab) -> List<Text> {
   tab.texts(css("[data-kind]")).map(text => "{text.trim_suffix(" ×")}").reversed()
 }
 
-// Types wherever the focus is. ⇥ is Tab, ⇤ is Shift+Tab, ⌫ is Backspace, ⌦ is Delete, « and »
-// are those two with Ctrl, ↖ is Ctrl+Home, ⇠ is Shift+Left and ⎋ is Escape.
+// Types wherever the focus is, with a sign for each key that has no letter.
 pub fn keys(tab: BrowserTab, typed: Str) {
   for key in typed.chars {
     tab.press(match key {
       ' ' => "space"
       '\n' => "enter"
+      '↵' => "shift+enter"
       '⇥' => "tab"
       '⇤' => "shift+tab"
       '⌫' => "backspace"
