@@ -11,6 +11,7 @@ fn after(typed: Str) -> BrowserTab {
     ("ad", `To {Address}. Again {Address}.`),
     ("nn", `{Name} is in. Thanks, {Name}.`),
     ("mix", `{Name}, {Day}, {Name}, {Day}, {Place}.`),
+    ("pick", `{Place: here | there}, yes {Place}.`),
     ("two", `{Name}{Name}`),
   ]))
   keys(tab, typed)
@@ -145,4 +146,24 @@ test "the page says so too when an erased word runs over a copy's edge" {
 test "Shift+Enter gives every copy a second line" {
   expect after("ad 1 High St↵Leeds").value("Draft")
     == "To 1 High St\nLeeds. Again 1 High St\nLeeds."
+}
+
+test "Shift+Enter stays in a blank that has text, wherever the caret is in it" {
+  (start, end) = each(("nn Al", "Thanks, "), ("nn Al⇥←", "Thanks, "), ("pick Al", "yes "))
+  tab = after(start)
+  for broken in ["Al\nx", "A\nxl", "\nxAl"] {
+    keys(tab, "↵x")
+    text = tab.value("Draft")
+    expect text.starts_with(broken) and text.ends_with("{end}{broken}.")
+    keys(tab, "⌫⌫←")
+  }
+}
+
+test "anywhere else, Shift+Enter does what Enter does" {
+  start = each("nn", "mix ", "mix ⌫", "mix Al⎋", "mix Al⇥⇤", "mix Al⇠", "pick ↓")
+  tab = after("{start}\nx")
+  with_enter = tab.value("Draft")
+  tab.click("New draft")
+  keys(tab, "{start}↵x")
+  expect tab.value("Draft") == with_enter
 }
