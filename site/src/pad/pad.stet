@@ -281,6 +281,32 @@ fn Pad.edit_blank(edit self, index: Int, change: Change) -> Bool {
   true
 }
 
+// Shift+Enter, which stays in a blank even at its ends. Returns false, and leaves the key to act as
+// Enter, unless the caret is in a blank that has text.
+pub fn Pad.break_line(edit self) -> Bool {
+  spec before = old @document
+  claim result == ((old @selection).is_empty() and ((old self).active_field()?.value else "") != "")
+  claim result or identical(self, old self)
+  claim if result
+      and old @active is some(index)
+      and before.field_at(index)?.value is some(value)
+      and before.span_of(index) returns blank {
+    at = old @selection.from - blank.from
+    @active == index
+      and @document.pieces == before.pieces
+      and @document.pieces[index].text(@document.fields).bytes
+        == value.bytes[..at] + "\n".bytes + value.bytes[at..]
+  }
+
+  index = @active else return false
+  value = @document.field_at(index)?.value else return false
+  if value.is_empty() or not @selection.is_empty() { return false }
+  caret = @selection.from - @document.span_of(index).from
+  @stop_erasing()
+  @fill(value[..caret] + "\n", after_caret: value[caret..])
+  true
+}
+
 // Replaces what's in the active blank.
 pub fn Pad.fill(edit self, text: Str, after_caret: Str = "") {
   index = @active else return

@@ -115,6 +115,15 @@ pub fn apply(change: Change) {
   save_and_show()
 }
 
+// Returns false if Shift+Enter should do what Enter does.
+pub fn break_line() -> Bool {
+  before = copy @current
+  if not @current.break_line() { return false }
+  @steps.record_edit(before, Change { span: before.selection, typed: "\n" }, @current)
+  save_and_show()
+  true
+}
+
 // Returns false if the pad has no use for the key, which then moves the focus as usual.
 pub fn press_tab(is_backward: Bool) -> Bool {
   if not is_backward and @ready is some(found) {

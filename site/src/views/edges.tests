@@ -143,9 +143,13 @@ test "the page says so too when an erased word runs over a copy's edge" {
   expect tab.is_visible("A copy of Name is no longer linked.")
 }
 
-test "Shift+Enter gives every copy a second line" {
-  expect after("ad 1 High St↵Leeds").value("Draft")
-    == "To 1 High St\nLeeds. Again 1 High St\nLeeds."
+test "Shift+Enter gives every copy a second line, and the hint names it" {
+  tab = after("ad 1 High St↵Leeds")
+  expect tab.value("Draft") == "To 1 High St\nLeeds. Again 1 High St\nLeeds."
+  expect tab.texts(css(".hint p"))
+    == ["Address in 2 places Tab next Esc step out Shift+Enter new line"]
+  tab.press("ctrl+z")
+  expect tab.value("Draft") == "To 1 High St\n. Again 1 High St\n."
 }
 
 test "Shift+Enter stays in a blank that has text, wherever the caret is in it" {

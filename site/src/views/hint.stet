@@ -19,6 +19,7 @@ pub view Hint() {
         }
         if not field.options.is_empty() { <span>"Pick one, or type your own"</span> }
         <span class="wide-only"><kbd>"Tab"</kbd>" next "<kbd>"Esc"</kbd>" step out"</span>
+        <span class="wide-only"><kbd>"Shift+Enter"</kbd>" new line"</span>
       } else if @waiting > 0 {
         "Click a blank to fill it in."
       } else {

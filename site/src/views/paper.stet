@@ -29,14 +29,20 @@ pub view Paper() {
     if key.ctrl or key.meta or key.alt { return run_shortcut(key) }
     if key.key == "Tab" {
       if press_tab(key.shift) { key.prevent_default() }
+    } else if key.key == "Enter" and key.shift {
+      if writing.break_line() or pick_highlighted() { key.prevent_default() }
     } else if not (@list.is_showing and @list.press(key)) and key.key == "Escape" {
       writing.step_out()
     }
   }
 
   fn press_tab(is_backward: Bool) -> Bool {
-    if is_backward or not @list.is_showing { return writing.press_tab(is_backward) }
-    @list.pick(@list.active else return writing.press_tab(false))
+    (not is_backward and pick_highlighted()) or writing.press_tab(is_backward)
+  }
+
+  fn pick_highlighted() -> Bool {
+    if not @list.is_showing { return false }
+    @list.pick(@list.active else return false)
     true
   }
 
