@@ -171,3 +171,10 @@ test "anywhere else, Shift+Enter does what Enter does" {
   keys(tab, "{start}↵x")
   expect tab.value("Draft") == with_enter
 }
+
+test "erasing into an unfilled copy takes its whole label" {
+  tab = after("hi ⇥⌫")
+  expect tab.value("Draft") == "Dear [Name], thanks "
+  tab.click("Copy")
+  expect notices(tab) == ["Copied, with 1 blank still to fill."]
+}
