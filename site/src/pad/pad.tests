@@ -237,10 +237,11 @@ test "whatever is done, the caret is in the text, and in the active blank" (step
 }
 
 // Drafts are drawn as lists of these, so that copies touch each other, and the draft's ends.
-table Bit | text: Str {
-  wording | "n, "
-  name    | "Ann"
-  day     | "né"
+table Bit  | text: Str {
+  wording  | "n, "
+  name     | "Ann"
+  day      | "né"
+  unfilled | "[unfilled]"
 }
 
 type Bits = List<Bit> where it.size <= 5
@@ -249,7 +250,11 @@ type Bits = List<Bit> where it.size <= 5
 fn pad_between(head: [Bit], tail: [Bit]) -> Pad {
   pieces =
     (head + tail).map(bit => if bit == :wording { :typed(bit.text) } else { Piece.blank(Int(bit)) })
-  fields = Bit.all.map(bit => Field { label: bit.name, value: bit.text })
+  fields = Bit.all.map(bit => Field {
+    label: bit.name,
+    value: if bit == :unfilled { none } else { bit.text },
+  })
+
   Pad {
     document: Document.made_of(pieces, fields),
     selection: Span.at(head.sum(bit => bit.text.size)),
@@ -310,4 +315,74 @@ test "however much each press erases, the blanks that it has left behind are as 
       expect text[..caret] == spelled(head) and spelled(tail).ends_with(text[caret..])
     }
   }
+}
+
+table Replacement | text: Str {
+  erasing         | ""
+  typing          | "x"
+  picking         | "Thank you"
+}
+
+test "a selection over any edge leaves no part of a label, and names each copy that it unlinks" (
+  bits: Bits,
+  replacement: Replacement,
+) {
+  // Each character, with the position of the bit that it's from.
+  var cells = List<(Int, Text)>()
+  for at, bit in bits { cells.append(bit.text.char_list().map(c => (at, "{c}"))) }
+
+  for to in 1..=cells.size {
+    for from in 0..to {
+      (first, last) = (cells[from].0, cells[to - 1].0)
+      if first == last { continue }
+      [head, tail] = [cells[..from], cells[to..]].map(
+        kept => kept
+          .filter(((at, _)) => bits[at] != :unfilled or (at != first and at != last))
+          .map(cell => cell.1)
+          .join("")
+      ) else panic("there are two sides")
+
+      var named = List<Text>()
+      for (at, _) in cells[..from] + cells[to..] {
+        is_linked = bits[at] is :name | :day and bits.count(bit => bit == bits[at]) > 1
+        if is_linked and (at == first or at == last) { named.push_unique(bits[at].name) }
+      }
+
+      var pad = pad_between(bits, [])
+      text = spelled(bits)
+      pad.select(Span { from: text.first_chars(from).size, to: text.first_chars(to).size })
+      unlinked = if replacement == :picking {
+        pad.insert(passage_for("ty"))
+      } else {
+        pad.apply(Change { span: pad.selection, typed: replacement.text })
+      }
+
+      pad.press("!")
+      gap = if replacement == :picking and head != "" and not head.ends_with(" ") {
+        " "
+      } else {
+        ""
+      }
+
+      expect pad.document.text() == "{head}{gap}{replacement.text}!{tail}"
+      expect unlinked == named
+    }
+  }
+}
+
+test "one press from outside takes a whole label, and nothing else" (
+  head: Bits,
+  tail: Bits,
+  is_backward: Bool,
+  stride: Stride,
+) {
+  var pad = if is_backward {
+    pad_between(head + [Bit.unfilled], tail)
+  } else {
+    pad_between(head, [Bit.unfilled] + tail)
+  }
+
+  pad.erase(stride, is_backward)
+  pad.press("!")
+  expect pad.document.text() == "{spelled(head)}!{spelled(tail)}"
 }
