@@ -196,6 +196,16 @@ fn Document.blank_across(self, offset: Size) -> Int? {
   none
 }
 
+// A span, widened to take in each unfilled blank that it cuts into.
+pub fn Document.with_whole_labels(self, span: Span) -> Span {
+  Span { from: @label_across(span.from)?.from else span.from, to: @label_across(span.to)?.to else span.to }
+}
+
+fn Document.label_across(self, offset: Size) -> Span? {
+  index = try @blank_across(offset)
+  if @field_at(index)?.value is none { @span_of(index) } else { none }
+}
+
 // The names of the linked blanks that would leave part of a copy behind, if a span were replaced.
 pub fn Document.unlinked_by(self, span: Span) -> List<Text> {
   var labels = List<Text>()

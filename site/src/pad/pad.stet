@@ -80,15 +80,24 @@ pub fn Pad.follow(edit self, text: Str, caret: Size) -> (Change, List<Text>) {
   if caret == made.end() { return (made, unlinked) }
   if text == @document.text() {
     @select(Span.at(caret))
-  } else if @document.pieces != before.pieces {
-    return (made, unlinked)  // A whole copy has gone, and the caret is left in its place.
   } else if caret <= made.span.from {
-    @select(Span.at(@relocated(caret, before)))
+    @return_to(caret, before, made.span)
   } else if caret > made.end() {
-    @select(Span.at(@relocated(caret - made.end() + made.span.to, before)))
+    @return_to(caret - made.end() + made.span.to, before, made.span)
   }
 
   (made, unlinked)
+}
+
+// Puts the caret where an offset of `before` has gone, now that an edit of `span` has filled a
+// blank or taken a whole label. It stays put if the offset has gone too, or a copy was erased
+// through.
+fn Pad.return_to(edit self, offset: Size, before: Document, span: Span) {
+  if @document.pieces == before.pieces { return @select(Span.at(@relocated(offset, before))) }
+  if @document.fields != before.fields { return }
+  gone = before.with_whole_labels(span)
+  if offset < gone.from { @select(Span.at(offset)) }
+  if offset > gone.to { @select(Span.at(offset - gone.to + @selection.to)) }
 }
 
 // Where this offset has gone, now that a blank of `before` has been filled.
@@ -144,9 +153,11 @@ pub fn Pad.apply(edit self, change: Change) -> List<Text> {
       }
   }
 
-  // Any other edit is made just where it is, and the blanks that it doesn't touch stay linked.
+  // Any other edit is made just where it is, with the rest of any label that it cuts into. The
+  // blanks that it doesn't touch stay linked.
   claim if (old self).is_outside_blank(change) and change.span.to <= before.text().size {
-    (from, to, text) = (change.span.from, change.span.to, before.text().bytes)
+    Span { from, to } = before.with_whole_labels(change.span)
+    text = before.text().bytes
     @document.text().bytes == text[..from] + change.typed.bytes + text[to..]
       and (@document.text().is_empty()
         or @document.places() == edited(before.places(), from, to, change.typed.size, []))
@@ -222,9 +233,10 @@ pub fn Pad.erasure_past_end(self, is_backward: Bool) -> Change? {
 }
 
 fn Pad.overwrite(edit self, change: Change) -> List<Text> {
-  unlinked = @document.unlinked_by(change.span)
-  @document.overwrite(change.span, change.typed)
-  @rest_at(change.end())
+  span = @document.with_whole_labels(change.span)
+  unlinked = @document.unlinked_by(span)
+  @document.overwrite(span, change.typed)
+  @rest_at(span.from + change.typed.size)
   unlinked
 }
 
@@ -399,6 +411,7 @@ pub fn Pad.insert(edit self, passage: Document) -> List<Text> {
     @rest_at(@document.span_of(@document.last_of_passage(index)).to)
   }
 
+  @selection = @document.with_whole_labels(@selection)
   unlinked = @document.unlinked_by(@selection)
   if @document.text().get(@selection.from - 1) is some(before) and not before.is_space() {
     gap = if passage.text().has('\n') { "\n\n" } else { " " }

@@ -166,6 +166,20 @@ test "a name that's composed anew from outside, as a phone corrects it, reaches 
   expect pad.document.text() == "Hi Anna, [Day]. Bye Anna!"
 }
 
+test "text that's dragged out of a label takes the rest of it, and the place to drop it is kept" {
+  (drop, wanted) = each(
+    ("H", "H*i  [Day]. Bye [Name]!"),
+    ("Hi [", "Hi * [Day]. Bye [Name]!"),
+    ("Hi [Na [Day]. B", "Hi  [Day]. B*ye [Name]!"),
+  )
+  var pad = Pad {}
+  pad.press("hi ")
+  pad.select(Span { from: "Hi [Na".size, to: "Hi [Name],".size })
+  _ = pad.follow("Hi [Na [Day]. Bye [Name]!", drop.size)
+  pad.press("*")
+  expect pad.document.text() == wanted
+}
+
 table Correction | text: Str {
   longer         | "Anna"
   shorter        | "An"
@@ -206,6 +220,7 @@ table Keys | text: Str {
   tab      | "⇥"
   back     | "⇤"
   erase    | "⌫"
+  delete   | "⌦"
   escape   | "⎋"
   left     | "←"
 }
