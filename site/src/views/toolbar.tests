@@ -1,5 +1,5 @@
 import test_tabs { css }
-import ./steps { keys, open_empty_draft, signature }
+import ./steps { keys, notices, open_empty_draft, signature }
 
 with test_tabs
 
@@ -44,4 +44,15 @@ test "copying warns of blanks that are still to be filled" {
   keys(tab, "7⇥$9")
   tab.click("Copy")
   expect tab.is_visible("Copied.") and tab.copied() == tab.value("Draft")
+}
+
+test "copying warns of a blank's name in brackets, and of no other word" {
+  (text, notice) = each(
+    ("Dear [name], hello", "Copied, with “[name]” left in as plain text."),
+    ("He wrote teh [sic]", "Copied."),
+  )
+  tab = open_empty_draft()
+  tab.paste("Draft", text)
+  tab.click("Copy")
+  expect notices(tab) == [notice] and tab.copied() == text
 }
