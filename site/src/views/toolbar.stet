@@ -1,8 +1,10 @@
 import icons { Icon }
 import widgets/toasts
+import ../pad/leftovers { plain_labels }
 import ../snippets/entry { Entry }
 import ../snippets/template { source_of }
 import ../state/editing
+import ../state/shelf
 import ../state/writing
 
 pub view Toolbar() {
@@ -50,15 +52,24 @@ pub view Toolbar() {
 action copy_draft() {
   skip if running
 
-  waiting = writing.current.document.unfilled().size
+  warnings = loose_ends()
   if not await Clipboard.write(writing.text) {
     toasts.show("This browser wouldn’t copy it. Select the text and copy that.", kind: :error)
-  } else if waiting > 0 {
-    toasts.show(
-      "Copied, with {waiting.with_noun("blank", "blanks")} still to fill.",
-      kind: :warning,
-    )
+  } else if not warnings.is_empty() {
+    toasts.show("Copied, with {warnings.join(" and ")}.", kind: :warning)
   } else {
     toasts.show("Copied.", kind: :success)
   }
+}
+
+fn loose_ends() -> List<Text> {
+  waiting = writing.current.document.unfilled().size
+  quoted = plain_labels(writing.current.document, shelf.library).map(label => "“{label}”")
+  var warnings = List<Text>()
+  if waiting > 0 {
+    warnings.push("{waiting.with_noun("blank", "blanks")} still to fill")
+  }
+
+  if not quoted.is_empty() { warnings.push("{quoted.join(", ")} left in as plain text") }
+  warnings
 }
