@@ -178,3 +178,9 @@ test "erasing into an unfilled copy takes its whole label" {
   tab.click("Copy")
   expect notices(tab) == ["Copied, with 1 blank still to fill."]
 }
+
+test "Escape steps out in front of a blank that starts the draft" {
+  (typed, wanted) =
+    each(("⎋Dear ", "Dear Ann is in. Thanks, Ann."), ("Dr ", "Dr Ann is in. Thanks, Dr Ann."))
+  expect after("nn Ann⇥↖{typed}").value("Draft") == wanted
+}
