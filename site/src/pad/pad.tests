@@ -401,3 +401,23 @@ test "one press from outside takes a whole label, and nothing else" (
   pad.press("!")
   expect pad.document.text() == "{spelled(head)}!{spelled(tail)}"
 }
+
+test "Escape steps out in front from a caret at a blank's start, and otherwise behind" (
+  head: Bits,
+  tail: Bits,
+  is_filled: Bool,
+) {
+  blank = if is_filled { Bit.name } else { Bit.unfilled }
+  start = spelled(head).size
+  for to in 0..=blank.text.size {
+    for from in 0..=to {
+      var pad = pad_between(head, [blank] + tail)
+      pad.enter(head.size)
+      pad.select(Span { from: start + from, to: start + to })
+      pad.press("⎋!")
+      middle = if to == 0 { "!{blank.text}" } else { "{blank.text}!" }
+      expect pad.document.text() == spelled(head) + middle + spelled(tail)
+      expect pad.active is none
+    }
+  }
+}
