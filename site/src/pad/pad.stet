@@ -50,7 +50,14 @@ pub fn Pad.enter(edit self, index: Int) {
   @stop_erasing()
 }
 
+// Whether the caret is at the start of the active blank, with some of its text still to come.
+pub fn Pad.is_at_blank_start(self) -> Bool {
+  blank = @document.span_of(@active else return false)
+  not blank.is_empty() and @selection == Span.at(blank.from)
+}
+
 pub fn Pad.step_out(edit self) {
+  if @is_at_blank_start() { return @rest_at(@selection.from) }
   if @active is some(index) { @rest_at(@document.span_of(index).to) }
 }
 

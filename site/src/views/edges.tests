@@ -184,3 +184,8 @@ test "Escape steps out in front of a blank that starts the draft" {
     each(("⎋Dear ", "Dear Ann is in. Thanks, Ann."), ("Dr ", "Dr Ann is in. Thanks, Dr Ann."))
   expect after("nn Ann⇥↖{typed}").value("Draft") == wanted
 }
+
+test "one Escape steps out in front of a choice, but only closes an emptied one's list" {
+  (typed, wanted) = each(("↖", "Go [Place], yes [Place]."), ("⌫", "Go , yes Go ."))
+  expect after("pick {typed}⎋Go ").value("Draft") == wanted
+}

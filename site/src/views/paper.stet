@@ -31,6 +31,8 @@ pub view Paper() {
       if press_tab(key.shift) { key.prevent_default() }
     } else if key.key == "Enter" and key.shift {
       if writing.break_line() or pick_highlighted() { key.prevent_default() }
+    } else if key.key == "Escape" and writing.current.is_at_blank_start() {
+      writing.step_out()  // Elsewhere in a choice, the first Escape only closes its list.
     } else if not (@list.is_showing and @list.press(key)) and key.key == "Escape" {
       writing.step_out()
     }
