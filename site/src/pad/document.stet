@@ -24,6 +24,7 @@ pub spec fn Document.places(self) -> [Place] { places_of(@pieces, @fields, 0) }
 
 pub fn Document.span_of(self, index: Int) -> Span {
   require 0 <= index < @pieces.size
+  claim result.from == @start_of(index) and result.to == @start_of(index + 1)
 
   from = text_of(@pieces[..index], @fields).size
   Span { from, to: from + @pieces[index].text(@fields).size }
@@ -166,10 +167,55 @@ pub fn Document.link_count(self, index: Int) -> Int {
   @pieces.count(piece => piece == @pieces[index])
 }
 
+pub spec fn Document.start_of(self, index: Int) -> Int {
+  require 0 <= index <= @pieces.size
+
+  bytes_of(@pieces[..index], @fields).size
+}
+
+pub spec fn Document.holds(self, index: Int, span: Span) -> Bool {
+  0 <= index < @pieces.size and @start_of(index) <= span.from and span.to <= @start_of(index + 1)
+}
+
+// Whether a piece is a blank with some of its text on each side of an offset.
+pub spec fn Document.is_across(self, index: Int, offset: Int) -> Bool {
+  @pieces.get(index) is some(:blank(_)) and @start_of(index) < offset < @start_of(index + 1)
+}
+
+pub spec fn Document.is_cut(self, index: Int, span: Span) -> Bool {
+  @is_across(index, span.from) or @is_across(index, span.to)
+}
+
+// Whether `names` has each filled, linked blank that a span cuts into.
+pub spec fn Document.are_cuts_named(self, span: Span, names: [Text]) -> Bool {
+  every index in 0..@pieces.size {
+    if @is_cut(index, span) and @field_at(index) is some(field) {
+      field.value is none or @link_count(index) <= 1 or names.has(field.label)
+    }
+  }
+}
+
+pub proof fn starts_are_in_order(document: Document) {
+  claim every later in 0..=document.pieces.size {
+    every earlier in 0..=later { document.start_of(earlier) <= document.start_of(later) }
+  }
+
+  prove every later in 0..=document.pieces.size {
+    every earlier in 0..=later { document.start_of(earlier) <= document.start_of(later) }
+  } by {
+    prove document.pieces[..later] == document.pieces[..earlier] + document.pieces[earlier..later]
+  }
+}
+
 // The pieces that a span lies within. A caret between two pieces is within both.
 pub fn Document.pieces_holding(self, span: Span) -> List<Int> {
+  claim result == range_list(0, @pieces.size).filter(index => @holds(index, span))
+
   var found = List<Int>(), from: Size = 0
   for index, piece in @pieces {
+    invariant from == @start_of(index)
+    invariant found == range_list(0, index).filter(done => @holds(done, span))
+
     to = from + piece.text(@fields).size
     if (Span { from, to }).holds(span) { found.push(index) }
     from = to
@@ -180,14 +226,25 @@ pub fn Document.pieces_holding(self, span: Span) -> List<Int> {
 
 // The filled blank that a stretch of text lies within.
 pub fn Document.filled_blank_around(self, span: Span) -> Int? {
+  claim every index: Int {
+    (result == index)
+      == (not span.is_empty() and @holds(index, span) and @field_at(index)?.value is not none)
+  }
+
+  proof starts_are_in_order(self)
   if span.is_empty() { return none }
   @pieces_holding(span).first_where(index => @field_at(index)?.value is not none)
 }
 
-// The blank that has some of its text on each side of an offset.
 fn Document.blank_across(self, offset: Size) -> Int? {
+  claim every index: Int { (result == index) == @is_across(index, offset) }
+
+  proof starts_are_in_order(self)
   var from: Size = 0
   for index, piece in @pieces {
+    invariant from == @start_of(index)
+    invariant every done in 0..index { not @is_across(done, offset) }
+
     to = from + piece.text(@fields).size
     if piece is :blank(_) and from < offset < to { return index }
     from = to
@@ -198,7 +255,27 @@ fn Document.blank_across(self, offset: Size) -> Int? {
 
 // A span, widened to take in each unfilled blank that it cuts into.
 pub fn Document.with_whole_labels(self, span: Span) -> Span {
-  Span { from: @label_across(span.from)?.from else span.from, to: @label_across(span.to)?.to else span.to }
+  claim result.holds(span) and result.to <= max(span.to, @start_of(@pieces.size))
+
+  // It cuts no label, and just the filled blanks that the span did.
+  claim every index in 0..@pieces.size {
+    @is_cut(index, result) == (@is_cut(index, span) and @field_at(index)?.value is not none)
+  }
+
+  // An end moves no further than the edge of the blank that it was in.
+  claim result.from == span.from or any index in 0..@pieces.size {
+    @is_across(index, span.from) and result.from == @start_of(index)
+  }
+
+  claim result.to == span.to or any index in 0..@pieces.size {
+    @is_across(index, span.to) and result.to == @start_of(index + 1)
+  }
+
+  proof starts_are_in_order(self)
+  Span {
+    from: @label_across(span.from)?.from else span.from,
+    to: @label_across(span.to)?.to else span.to,
+  }
 }
 
 fn Document.label_across(self, offset: Size) -> Span? {
@@ -208,6 +285,12 @@ fn Document.label_across(self, offset: Size) -> Span? {
 
 // The names of the linked blanks that would leave part of a copy behind, if a span were replaced.
 pub fn Document.unlinked_by(self, span: Span) -> List<Text> {
+  claim every label: Text {
+    result.has(label) == any index in 0..@pieces.size {
+      @is_cut(index, span) and @link_count(index) > 1 and @field_at(index)?.label == label
+    }
+  }
+
   var labels = List<Text>()
   for offset in [span.from, span.to] {
     if @blank_across(offset) is some(index)

@@ -3,7 +3,7 @@ import ../snippets/library { Library }
 import ../span { Span }
 import ./change { Change }
 import ./document { Document }
-import ./pieces { Field }
+import ./pieces { Field, bytes_of }
 import ./places { edited, places_of, relinked }
 import ./trigger { Trigger }
 
@@ -57,6 +57,11 @@ pub fn Pad.is_at_blank_start(self) -> Bool {
 }
 
 pub fn Pad.step_out(edit self) {
+  claim @active is none and @document == old @document
+  claim if old @active is some(index) and @document.span_of(index) returns blank {
+    @selection == Span.at(if old @selection == Span.at(blank.from) { blank.from } else { blank.to })
+  }
+
   if @is_at_blank_start() { return @rest_at(@selection.from) }
   if @active is some(index) { @rest_at(@document.span_of(index).to) }
 }
@@ -162,12 +167,10 @@ pub fn Pad.apply(edit self, change: Change) -> List<Text> {
 
   // Any other edit is made just where it is, with the rest of any label that it cuts into. The
   // blanks that it doesn't touch stay linked.
-  claim if (old self).is_outside_blank(change) and change.span.to <= before.text().size {
-    Span { from, to } = before.with_whole_labels(change.span)
-    text = before.text().bytes
-    @document.text().bytes == text[..from] + change.typed.bytes + text[to..]
-      and (@document.text().is_empty()
-        or @document.places() == edited(before.places(), from, to, change.typed.size, []))
+  claim if not goes_through
+      and (old self).is_outside_blank(target, change)
+      and change.span.to <= before.text().size {
+    is_overwritten(before, change, @document)
   }
 
   // No other blank's field ever changes.
@@ -193,20 +196,58 @@ pub fn Pad.apply(edit self, change: Change) -> List<Text> {
     @document.pieces.is_empty() or @document.fields[number].value == old @before_erasing
   }
 
-  if @goes_through(change) { return @remove_copy(change.span) }
+  // In a blank that was entered any other way, one press too many does nothing.
+  claim if change.typed.is_empty()
+      and old @before_erasing is none
+      and (old self).active_field()?.value == "" {
+    identical(self, old self)
+  }
+
+  // No part of a linked copy is left behind without its being named.
+  claim if @document.pieces != before.pieces and not goes_through {
+    before.are_cuts_named(change.span, result)
+  }
+
   if @target_of(change) is some(index) and index != @active {
     @active = index
     @before_erasing = @document.field_at(index)?.value
+  } else if @goes_through(change) {
+    return @remove_copy(change.span)
   }
 
   if not change.typed.is_empty() { @stop_erasing() }
   if @active is some(index) and @edit_blank(index, change) { return [] }
+  prove @document == before
   @overwrite(change)
 }
 
 // The blank that a change is offered to. An empty one doesn't let erasing into its neighbor.
 pub fn Pad.target_of(self, change: Change) -> Int? {
-  if change.typed.is_empty() and @active_field()?.value == "" { return @active }
+  // A blank has any change within it if it's active, and any to its text if it's filled.
+  claim every index in 0..@document.pieces.size {
+    if @document.holds(index, change.span) {
+      is_reached = not change.span.is_empty()
+        and @document.field_at(index)?.value is not none
+        and (@active is none or (@active_field() is some(field) and field.value != ""))
+      if @active == index or is_reached { result == index }
+    }
+  }
+
+  claim result == @active
+    or (result is some(index)
+      and not change.span.is_empty()
+      and @document.holds(index, change.span)
+      and @document.field_at(index)?.value is not none)
+
+  claim if @goes_through(change) or (change.typed.is_empty() and @active_field()?.value == "") {
+    result == @active
+  }
+
+  proof document.starts_are_in_order(@document)
+  if @active is some(index) and @document.span_of(index).is_empty() and change.typed.is_empty() {
+    return index
+  }
+
   @document.filled_blank_around(change.span) else @active
 }
 
@@ -220,6 +261,17 @@ pub fn Pad.goes_through(self, change: Change) -> Bool {
 // Gives the other copies their text back, so that backspacing over "Thanks, Ann" doesn't take the
 // name out of "Dear Ann" too. If this copy is empty already, nothing else is erased with it.
 fn Pad.remove_copy(edit self, erased: Span) -> List<Text> {
+  claim @active is none
+  claim old @active is some(index) and every number, field in @document.fields {
+    (old @document).fields.get(number) is some(was)
+      and field
+        == if (old @document).pieces.get(index) == :blank(number) {
+          Field { ..was, value: old @before_erasing }
+        } else {
+          was
+        }
+  }
+
   (some(index), some(text)) = (@active, copy @before_erasing) else panic("no copy is being erased")
   before = copy @document
   @document.fill(index, text)
@@ -240,11 +292,25 @@ pub fn Pad.erasure_past_end(self, is_backward: Bool) -> Change? {
 }
 
 fn Pad.overwrite(edit self, change: Change) -> List<Text> {
+  claim (old @document).are_cuts_named(change.span, result)
+  claim @document.fields == old @document.fields or @document == Document()
+  claim if change.span.to <= (old @document).text().size {
+    is_overwritten(old @document, change, @document)
+  }
+
   span = @document.with_whole_labels(change.span)
   unlinked = @document.unlinked_by(span)
   @document.overwrite(span, change.typed)
   @rest_at(span.from + change.typed.size)
   unlinked
+}
+
+pub spec fn is_overwritten(before: Document, change: Change, after: Document) -> Bool {
+  Span { from, to } = before.with_whole_labels(change.span)
+  (was, now) = (bytes_of(before.pieces, before.fields), bytes_of(after.pieces, after.fields))
+  now == was[..from] + change.typed.bytes + was[to..]
+    and (now.is_empty()
+      or after.places() == edited(before.places(), from, to, change.typed.size, []))
 }
 
 // Enter at either end of a blank starts a line beside that one copy. Otherwise, a new paragraph
@@ -255,9 +321,8 @@ pub spec fn steps_out(change: Change, blank: Span) -> Bool {
     and (change.span.from == blank.from or change.span.to == blank.to)
 }
 
-pub spec fn Pad.is_outside_blank(self, change: Change) -> Bool {
-  if @goes_through(change) { return false }
-  index = @target_of(change) else return true
+pub spec fn Pad.is_outside_blank(self, target: Int?, change: Change) -> Bool {
+  index = target else return true
   field = @document.field_at(index) else return false
   blank = @document.span_of(index)
   if blank.holds(change.span) {
@@ -414,6 +479,8 @@ pub fn Pad.expand(edit self, abbreviation: Span, passage: Document) {
 // Puts a passage at the caret, apart from the word before it. If that's in a blank, it goes after
 // the blank's own passage. Returns what it unlinked, as `apply` does.
 pub fn Pad.insert(edit self, passage: Document) -> List<Text> {
+  claim if old @active is none { (old @document).are_cuts_named(old @selection, result) }
+
   if @active is some(index) {
     @rest_at(@document.span_of(@document.last_of_passage(index)).to)
   }

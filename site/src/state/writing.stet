@@ -98,7 +98,9 @@ pub fn take_input(after: Str, is_unfinished: Bool) {
 }
 
 fn report_unlinked(labels: [Text]) {
-  for label in labels { toasts.show("A copy of {label} is no longer linked.", kind: :warning) }
+  for label in labels {
+    toasts.show("A copy of {label} is no longer linked.", kind: :warning)
+  }
 }
 
 pub fn catch_up() {
