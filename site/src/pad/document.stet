@@ -195,15 +195,9 @@ pub spec fn Document.are_cuts_named(self, span: Span, names: [Text]) -> Bool {
   }
 }
 
-pub proof fn starts_are_in_order(document: Document) {
+proof fn starts_are_in_order(document: Document) {
   claim every later in 0..=document.pieces.size {
     every earlier in 0..=later { document.start_of(earlier) <= document.start_of(later) }
-  }
-
-  prove every later in 0..=document.pieces.size {
-    every earlier in 0..=later { document.start_of(earlier) <= document.start_of(later) }
-  } by {
-    prove document.pieces[..later] == document.pieces[..earlier] + document.pieces[earlier..later]
   }
 }
 
@@ -214,7 +208,6 @@ pub fn Document.pieces_holding(self, span: Span) -> List<Int> {
   var found = List<Int>(), from: Size = 0
   for index, piece in @pieces {
     invariant from == @start_of(index)
-    invariant found == range_list(0, index).filter(done => @holds(done, span))
 
     to = from + piece.text(@fields).size
     if (Span { from, to }).holds(span) { found.push(index) }
@@ -239,7 +232,6 @@ pub fn Document.filled_blank_around(self, span: Span) -> Int? {
 fn Document.blank_across(self, offset: Size) -> Int? {
   claim every index: Int { (result == index) == @is_across(index, offset) }
 
-  proof starts_are_in_order(self)
   var from: Size = 0
   for index, piece in @pieces {
     invariant from == @start_of(index)

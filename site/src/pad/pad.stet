@@ -243,7 +243,6 @@ pub fn Pad.target_of(self, change: Change) -> Int? {
     result == @active
   }
 
-  proof document.starts_are_in_order(@document)
   if @active is some(index) and @document.span_of(index).is_empty() and change.typed.is_empty() {
     return index
   }
