@@ -225,7 +225,12 @@ table Keys | text: Str {
   left     | "←"
 }
 
-type Step = press(Keys) | select(u8, u8) | pick | rewrite(u8, u8, Correction, caret: u8)
+type Step =
+  | press(Keys)
+  | select(u8, u8)
+  | pick
+  | erase(Stride, is_backward: Bool)
+  | rewrite(u8, u8, Correction, caret: u8)
 
 test "whatever is done, the caret is in the text, and in the active blank" (steps: List<Step>) {
   var pad = Pad {}
@@ -238,6 +243,7 @@ test "whatever is done, the caret is in the text, and in the active blank" (step
         to: text.first_chars(max(a, b)).size,
       })
       :pick => _ = pad.insert(passage_for("hi"))
+      :erase(stride, is_backward) => pad.erase(stride, is_backward)
       :rewrite(a, b, correction, caret) => {
         changed = text.first_chars(a) + correction.text + text[text.first_chars(b).size..]
         _ = pad.follow(changed, changed.first_chars(caret).size)
@@ -330,6 +336,13 @@ test "however much each press erases, the blanks that it has left behind are as 
       expect text[..caret] == spelled(head) and spelled(tail).ends_with(text[caret..])
     }
   }
+}
+
+test "a word that's erased through one copy names the next, if it cuts into that" {
+  var pad = pad_between([:day, :wording, :name, :day, :name], [])
+  pad.press("⌫")
+  expect pad.follow("nén, Ann", "nén, Ann".size).1 == ["day"]
+  expect pad.document.text() == spelled([:day, :wording, :name]) + "n"
 }
 
 table Replacement | text: Str {

@@ -69,7 +69,11 @@ test "a click on the end of a blank goes into it, whatever came before" {
 
 // Drags the active blank's selected text to the start of a mark.
 fn drag_blank(tab: BrowserTab, to: BoundingBox) {
-  (pad, from) = (tab.bounding_box("Draft"), tab.bounding_box(css(".paper .active")))
+  drag_selection(tab, tab.bounding_box(css(".paper .active")), to)
+}
+
+fn drag_selection(tab: BrowserTab, from: BoundingBox, to: BoundingBox) {
+  pad = tab.bounding_box("Draft")
   tab.point_at("Draft", from.x - pad.x + 8.0, from.y - pad.y + 10.0)
   tab.pointer_down()
   wait(1s)
@@ -99,6 +103,14 @@ test "a drag from any blank to any other changes the copies of both" {
     .starts_with("Dear {values[0]},\n\nInvoice {values[1]} for {values[2]} is")
   expect tab.value("Draft")
     .contains("quoting {values[1]} as the reference? If you’ve already paid, {values[0]}, please")
+}
+
+test "text that's dragged across a label's edge takes the label, and lands where it's dropped" {
+  tab = open_empty_draft()
+  keys(tab, "inv ⇥1⇥$40↖→→→→→→→⇠⇠⇠⇠⇠")
+  [from, _, to, ..] = tab.bounding_boxes(css(".paper mark")) else panic("inv has more blanks")
+  drag_selection(tab, from, to)
+  expect tab.value("Draft").starts_with("De,\n\nInvoice 1 for ar [N$40 is")
 }
 
 fn in_address_blank() -> BrowserTab {
