@@ -1,3 +1,4 @@
+import ./pad/pieces { BlankCopy, Piece }
 import ./snippets/library { Library }
 import ./snippets/snippet { Abbreviation, Snippet }
 import ./snippets/template
@@ -10,3 +11,5 @@ pub fn snippet_of(name: Str, source: Str) -> Snippet {
 pub fn library_of(entries: [(Str, Str)]) -> Library {
   Library.from_snippets(entries.map(((name, source)) => snippet_of(name, source)))
 }
+
+pub fn copy_of(field: Size) -> Piece { :blank(BlankCopy { field }) }

@@ -1,6 +1,7 @@
 // A draft's text, with its linked blanks.
 import json { Json }
 import ../span { Span }
+import ./old_drafts { DocumentV1 }
 import ./pieces { Field, Piece, bytes_of, have_fields, passage_end, splice, text_of }
 import ./places { Place, edited, places_of, relinked }
 
@@ -8,7 +9,10 @@ pub type Document { pub readonly pieces: List<Piece> = [], pub readonly fields: 
   // A blank without a field would be linked to the next field that's added.
   claim have_fields(@pieces, @fields)
 
-pub Document is Json
+pub Document is Json {
+  version = 2
+  fn upgrade(take old: DocumentV1) -> Document { old.upgraded() }
+}
 
 pub fn Document.new() -> Document { Document {} }
 
@@ -32,8 +36,8 @@ pub fn Document.span_of(self, index: Int) -> Span {
 
 // Linked blanks always hold identical text, in the very text that's shown and copied.
 pub proof fn linked_blanks_match(document: Document, first: Int, second: Int, field: Size) {
-  require 0 <= first < document.pieces.size and document.pieces[first] == :blank(field)
-  require 0 <= second < document.pieces.size and document.pieces[second] == :blank(field)
+  require 0 <= first < document.pieces.size and document.pieces[first].field() == field
+  require 0 <= second < document.pieces.size and document.pieces[second].field() == field
   claim if document.text() returns text
       and document.span_of(first) returns a
       and document.span_of(second) returns b {
@@ -54,8 +58,8 @@ pub proof fn text_has_piece(document: Document, index: Int) {
 
 // The field that a piece shows, if it's a blank.
 pub fn Document.field_at(self, index: Int) -> read Field? {
-  :blank(field) = try @pieces.get(index) else return none
-  @fields.get(field)
+  piece = try @pieces.get(index)
+  @fields.get(try piece.field())
 }
 
 // Fills in a blank, and with it all that are linked to it.
@@ -64,19 +68,19 @@ pub fn Document.fill(edit self, index: Int, value: Str) {
   claim @pieces == old @pieces and @fields.size == (old @fields).size
   claim every number, before in old @fields {
     @fields[number]
-      == if @pieces[index] == :blank(number) { Field { ..before, value } } else { before }
+      == if @pieces[index].field() == number { Field { ..before, value } } else { before }
   }
 
   // Each copy shows the value, and every other piece shows what it did.
   claim every piece in @pieces {
-    if piece is :blank(_) and piece == @pieces[index] {
+    if piece.is_linked_to(@pieces[index]) {
       piece.text(@fields) == value
     } else {
       piece.text(@fields) == piece.text(old @fields)
     }
   }
 
-  if @pieces[index] is :blank(field) { @fields[field].value = value }
+  if @pieces[index].field() is some(field) { @fields[field].value = value }
 }
 
 // An ordinary edit, which changes nothing outside its span, even if it cuts into a linked blank.
@@ -106,9 +110,7 @@ pub fn Document.insert(edit self, span: Span, passage: Document) -> Int {
   // The old fields are unchanged, and the passage's come after them.
   claim result == (old @fields).size and @fields.size == result + passage.fields.size
   claim @fields[..result] == old @fields
-  claim every number, field in passage.fields {
-    @fields[result + number] == (Field { ..field, passage: result })
-  }
+  claim every number, field in passage.fields { @fields[result + number] == field }
 
   // So no old blank shares a field with a new one, and each keeps the links that it had.
   claim every place in (old self).places() { place.field < result }
@@ -123,7 +125,7 @@ pub fn Document.insert(edit self, span: Span, passage: Document) -> Int {
   }
 
   first = @fields.size
-  @fields.append(passage.fields.map(field => Field { ..field, passage: first }))
+  @fields.extend(passage.fields)
   renumbered = passage.pieces.map(piece => piece.renumbered(first))
 
   proof places.renumbering(@pieces, old @fields, @pieces, @fields, 0, 0)
@@ -140,10 +142,11 @@ pub fn Document.stops(self) -> List<Int> {
   for index, piece in @pieces {
     invariant stops == range_list(0, index).filter(done => @is_stop(done))
     invariant every field in 0..@fields.size {
-      seen.has(field) == (not @fields[field].is_date and @pieces[..index].has(:blank(field)))
+      seen.has(field)
+        == (not @fields[field].is_date and @pieces[..index].any(it => it.field() == field))
     }
 
-    if piece is :blank(field) and @field_at(index)?.is_date == false and seen.add(field) {
+    if piece.field() is some(field) and @field_at(index)?.is_date == false and seen.add(field) {
       stops.push(index)
     }
   }
@@ -153,9 +156,9 @@ pub fn Document.stops(self) -> List<Int> {
 
 pub spec fn Document.is_stop(self, index: Int) -> Bool {
   0 <= index < @pieces.size
-    and @pieces[index] is :blank(field)
+    and @pieces[index].field() is some(field)
     and not @fields[field].is_date
-    and not @pieces[..index].has(:blank(field))
+    and not @pieces[..index].any(it => it.field() == field)
 }
 
 pub fn Document.unfilled(self) -> List<Int> {
@@ -164,7 +167,7 @@ pub fn Document.unfilled(self) -> List<Int> {
 
 // How many places show this blank, counting itself.
 pub fn Document.link_count(self, index: Int) -> Int {
-  @pieces.count(piece => piece == @pieces[index])
+  @pieces.count(piece => piece.is_linked_to(@pieces[index]))
 }
 
 pub spec fn Document.start_of(self, index: Int) -> Int {
@@ -297,11 +300,11 @@ pub fn Document.unlinked_by(self, span: Span) -> List<Text> {
 
 // The last piece of the passage that a blank is in.
 pub fn Document.last_of_passage(self, blank: Int) -> Int {
-  passage = @field_at(blank)?.passage else return blank
+  passage = @pieces[blank].passage() else return blank
   var last = blank
   for index in blank + 1..@pieces.size {
     runs_on = index == last + 1 and @pieces[index] is :expanded(_) and @pieces[index] != passage_end
-    if runs_on or @field_at(index)?.passage == passage { last = index }
+    if runs_on or @pieces[index].passage() == passage { last = index }
   }
 
   last

@@ -1,8 +1,10 @@
+import ../helpers { copy_of }
+
 // It reads "Hi [Name], [Day]. Bye [Name]".
 fn note() -> Document {
   Document {
     pieces: [
-      :expanded("Hi "), :blank(0), :expanded(", "), :blank(1), :expanded(". Bye "), :blank(0),
+      :expanded("Hi "), copy_of(0), :expanded(", "), copy_of(1), :expanded(". Bye "), copy_of(0),
     ],
     fields: [Field { label: "Name" }, Field { label: "Day" }],
   }

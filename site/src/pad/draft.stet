@@ -3,7 +3,7 @@ import unicode
 import ./document { Document }
 
 pub data Draft { document: Document, edited: Moment, is_example: Bool = false }
-Draft is Json
+Draft is Json { is_saved = true }
 
 // A draft goes by its first line.
 pub fn Draft.title(self) -> Text {

@@ -1,4 +1,4 @@
-import ../helpers { library_of }
+import ../helpers { copy_of, library_of }
 import ./pieces { Field, Piece }
 
 fn snippets() -> Library {
@@ -20,9 +20,9 @@ test "a label is found just when the text has one that's no unfilled blank" (scr
     :open => Piece.typed("[")
     :close => :expanded("]")
     :word => :typed("Name")
-    :unfilled => :blank(0)
-    :filled => :blank(1)
-    :emptied => :blank(2)
+    :unfilled => copy_of(0)
+    :filled => copy_of(1)
+    :emptied => copy_of(2)
   })
 
   fields = [none, some("Name"), some("")].map(value => Field { label: "Name", value })

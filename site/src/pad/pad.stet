@@ -176,7 +176,7 @@ pub fn Pad.apply(edit self, change: Change) -> List<Text> {
   // No other blank's field ever changes.
   claim every number, field in @document.fields {
     before.fields.get(number) == field
-      or (target is some(index) and before.pieces.get(index) == :blank(number))
+      or (target is some(index) and before.pieces.get(index)?.field() == number)
   }
 
   // Erasing that comes into a blank keeps what it held, for as long as it stays there.
@@ -192,7 +192,9 @@ pub fn Pad.apply(edit self, change: Change) -> List<Text> {
   }
 
   // Once it has gone right through, each copy that's left holds that text again.
-  claim if goes_through and old @active is some(index) and before.pieces[index] is :blank(number) {
+  claim if goes_through
+      and old @active is some(index)
+      and before.pieces[index].field() is some(number) {
     @document.pieces.is_empty() or @document.fields[number].value == old @before_erasing
   }
 
@@ -264,7 +266,7 @@ fn Pad.remove_copy(edit self, erased: Span) -> List<Text> {
   claim old @active is some(index) and every number, field in @document.fields {
     (old @document).fields.get(number) is some(was)
       and field
-        == if (old @document).pieces.get(index) == :blank(number) {
+        == if (old @document).pieces.get(index)?.field() == number {
           Field { ..was, value: old @before_erasing }
         } else {
           was
@@ -498,7 +500,7 @@ pub fn Pad.insert(edit self, passage: Document) -> List<Text> {
 fn Pad.put(edit self, span: Span, passage: Document) {
   after_caret = @document.text().size - @selection.to
   number = @document.insert(span, passage)
-  match @document.stops().first_where(stop => @document.field_at(stop)?.passage == number) {
+  match @document.stops().first_where(stop => @document.pieces[stop].passage() == number) {
     some(first) => @enter(first)
     none => @rest_at(@document.text().size - after_caret)
   }

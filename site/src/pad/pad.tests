@@ -1,4 +1,4 @@
-import ../helpers { library_of }
+import ../helpers { copy_of, library_of }
 import ./passage
 import ./pieces { Piece }
 
@@ -269,8 +269,12 @@ type Bits = List<Bit> where it.size <= 5
 
 // The caret is between the two lists, and in no blank.
 fn pad_between(head: [Bit], tail: [Bit]) -> Pad {
-  pieces =
-    (head + tail).map(bit => if bit == :wording { :typed(bit.text) } else { Piece.blank(Int(bit)) })
+  pieces = (head + tail).map(bit => if bit == :wording {
+    Piece.typed(bit.text)
+  } else {
+    copy_of(Int(bit))
+  })
+
   fields = Bit.all.map(bit => Field {
     label: bit.name,
     value: if bit == :unfilled { none } else { bit.text },

@@ -4,7 +4,7 @@ import ../snippets/dates { DateRule }
 import ../snippets/library { Library }
 import ../snippets/template { Part }
 import ./document { Document }
-import ./pieces { Field, Piece }
+import ./pieces { BlankCopy, Field, Piece }
 
 // Blanks with one label are linked, even if they come from different included snippets. So are
 // dates that have the same rule.
@@ -21,7 +21,7 @@ pub spec fn is_passage_of(passage: Document, parts: [Part]) -> Bool {
     and every i, first in parts {
       every j, second in parts {
         if first is :blank(a) and second is :blank(b) {
-          (passage.pieces[i] == passage.pieces[j])
+          passage.pieces[i].is_linked_to(passage.pieces[j])
             == (unicode.lower_simple(a.label) == unicode.lower_simple(b.label))
         }
       }
@@ -31,8 +31,8 @@ pub spec fn is_passage_of(passage: Document, parts: [Part]) -> Bool {
 spec fn stands_for(piece: Piece, fields: [Field], part: Part) -> Bool {
   match part {
     :wording(text) => piece == :expanded(text)
-    :blank(_) => piece is :blank(at) and at < fields.size and not fields[at].is_date
-    :date(_) => piece is :blank(at) and at < fields.size and fields[at].is_date
+    :blank(_) => piece.field() is some(at) and at < fields.size and not fields[at].is_date
+    :date(_) => piece.field() is some(at) and at < fields.size and fields[at].is_date
     :include(_) => piece is :expanded(_)
   }
 }
@@ -50,7 +50,7 @@ fn link(parts: [Part], show_date: fn(DateRule) -> Text) -> Document {
     invariant every i in 0..done { stands_for(pieces[i], fields.values(), parts[i]) }
     invariant every i in 0..done {
       if parts[i] is :blank(blank) {
-        pieces[i] is :blank(at) and fields.keys()[at] == :blank(blank.link_key())
+        pieces[i].field() is some(at) and fields.keys()[at] == :blank(blank.link_key())
       }
     }
 
@@ -59,11 +59,12 @@ fn link(parts: [Part], show_date: fn(DateRule) -> Text) -> Document {
       :blank(blank) => {
         at = fields.position_or_insert(:blank(blank.link_key()), Field { label: blank.label })
         for option in blank.options { fields.value_at(at).options.push_unique(option) }
-        pieces.push(:blank(at))
+        pieces.push(:blank(BlankCopy { field: at }))
       }
       :date(rule) => {
         date = Field { label: "Date", value: show_date(rule), is_date: true }
-        pieces.push(:blank(fields.position_or_insert(:date(rule.source()), date)))
+        at = fields.position_or_insert(:date(rule.source()), date)
+        pieces.push(:blank(BlankCopy { field: at }))
       }
       // Only a snippet that doesn't exist is left, and the library refuses to save one of those.
       :include(_) => pieces.push(:expanded(part.source()))

@@ -6,8 +6,16 @@ import ./places { edited, places_after, places_before, places_from, places_of }
 
 // Wording that came from a snippet is told apart from what was typed, so that it isn't proposed
 // again.
-pub type Piece = typed(Text) | expanded(Text) | blank(field: Size)
+pub type Piece = typed(Text) | expanded(Text) | blank(BlankCopy)
 Piece is Json
+
+// One of the places that show a field.
+pub data BlankCopy {
+  field: Size,
+  passage: Int = 0,  // The copies from one expansion share this number.
+}
+
+BlankCopy is Json
 
 // This follows each passage in a draft, and keeps it apart from another snippet's wording.
 pub const passage_end = Piece.expanded("")
@@ -17,7 +25,6 @@ pub data Field {
   value: Text? = none,  // It's none until the blank has been filled in.
   options: List<Text> = [],
   is_date: Bool = false,
-  passage: Int = 0,  // The fields from one expansion share this number.
 }
 
 Field is Json
@@ -27,16 +34,33 @@ pub fn Field.text(self) -> Text { @value else "[{@label}]" }
 pub fn Piece.text(self, fields: [Field]) -> Text {
   match self {
     :typed(text) | :expanded(text) => text
-    :blank(field) => if fields.get(field) is some(shown) { shown.text() } else { "" }
+    :blank(blank) => if fields.get(blank.field) is some(shown) { shown.text() } else { "" }
   }
 }
 
+// The number of the field that it shows, if it's a blank.
+pub fn Piece.field(self) -> Size? {
+  if self is :blank(blank) { blank.field } else { none }
+}
+
+pub fn Piece.passage(self) -> Int? {
+  if self is :blank(blank) { blank.passage } else { none }
+}
+
+pub fn Piece.is_linked_to(self, other: Piece) -> Bool {
+  self is :blank(_) and @field() == other.field()
+}
+
 pub fn Piece.renumbered(self, by: Size) -> Piece {
-  if self is :blank(field) { :blank(field + by) } else { self }
+  if self is :blank(blank) {
+    :blank(BlankCopy { field: blank.field + by, passage: by })
+  } else {
+    self
+  }
 }
 
 pub fn have_fields(pieces: [Piece], fields: [Field]) -> Bool {
-  pieces.all(piece => if piece is :blank(field) { field < fields.size } else { true })
+  pieces.all(piece => if piece is :blank(blank) { blank.field < fields.size } else { true })
 }
 
 pub spec fn bytes_of(pieces: [Piece], fields: [Field]) -> [u8] {

@@ -11,13 +11,13 @@ pub spec fn places_of(pieces: [Piece], fields: [Field], start: Int) -> [Place] {
   }
 
   claim every place in result {
-    any piece in pieces { piece is :blank(field) and field == place.field }
+    any piece in pieces { piece is :blank(blank) and blank.field == place.field }
   }
 
   first = pieces.first() else return []
   end = start + first.text(fields).size
   rest = places_of(pieces[1..], fields, end)
-  if first is :blank(field) { [Place { field, from: start, to: end }] + rest } else { rest }
+  if first.field() is some(field) { [Place { field, from: start, to: end }] + rest } else { rest }
 }
 
 // What an edit of `from..to` should leave, if it puts in `size` bytes that have the blanks `added`.
@@ -99,8 +99,8 @@ pub proof fn renumbering(
 ) {
   require have_fields(pieces, fields) and new_pieces.size == pieces.size
   require every i, piece in pieces {
-    if piece is :blank(field) {
-      new_pieces[i] is :blank(new) and new == field + by
+    if piece.field() is some(field) {
+      new_pieces[i].field() is some(new) and new == field + by
     } else {
       new_pieces[i] == piece
     }

@@ -5,7 +5,7 @@ import ../state/shelf
 // A text with its blanks marked. Those that are linked share a color.
 pub view Wording(document: Document, active: Int? = none) {
   for index, piece in document.pieces key index {
-    if piece is :blank(number) and document.field_at(index) is some(field) {
+    if piece.field() is some(number) and document.field_at(index) is some(field) {
       <mark
         class="blank tint-{number % 6 + 1}"
         class.date={field.is_date}
@@ -13,7 +13,7 @@ pub view Wording(document: Document, active: Int? = none) {
         class.unfilled={field.value is none}
         class.emptied={field.value == ""}
         class.active={active == index}
-        class.linked={active is some(other) and document.pieces.get(other) == piece}
+        class.linked={active is some(other) and document.pieces.get(other)?.field() == number}
       >
         {field.text()}
       </mark>
