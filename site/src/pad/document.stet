@@ -1,8 +1,9 @@
 // A draft's text, with its linked blanks.
 import json { Json }
 import ../span { Span }
+import ./joining
 import ./old_drafts { DocumentV1 }
-import ./pieces { Field, Piece, bytes_of, have_fields, passage_end, splice, text_of }
+import ./pieces { BlankCopy, Field, Piece, bytes_of, have_fields, passage_end, splice, text_of }
 import ./places { Place, edited, places_of, relinked }
 
 pub type Document { pub readonly pieces: List<Piece> = [], pub readonly fields: List<Field> = [] }
@@ -32,6 +33,18 @@ pub fn Document.span_of(self, index: Int) -> Span {
 
   from = text_of(@pieces[..index], @fields).size
   Span { from, to: from + @pieces[index].text(@fields).size }
+}
+
+// The span of each piece, found in one pass.
+pub fn Document.spans(self) -> List<Span> {
+  var spans = List<Span>(), from: Size = 0
+  for piece in @pieces {
+    to = from + piece.text(@fields).size
+    spans.push(Span { from, to })
+    from = to
+  }
+
+  spans
 }
 
 // Linked blanks always hold identical text, in the very text that's shown and copied.
@@ -100,53 +113,36 @@ pub fn Document.overwrite(edit self, span: Span, typed: Str) {
   if @text().is_empty() { self = Document {} }
 }
 
-// Puts in a passage, whose blanks are linked to none that were here. Returns the passage's number.
+// Puts in a passage, whose blanks join those of its letter. Returns the passage's number.
 pub fn Document.insert(edit self, span: Span, passage: Document) -> Int {
-  spec before = (old self).text().bytes
-  claim if span.to <= before.size {
-    @text().bytes == before[..span.from] + passage.text().bytes + before[span.to..]
-  }
-
-  // The old fields are unchanged, and the passage's come after them.
-  claim result == (old @fields).size and @fields.size == result + passage.fields.size
-  claim @fields[..result] == old @fields
-  claim every number, field in passage.fields { @fields[result + number] == field }
-
-  // So no old blank shares a field with a new one, and each keeps the links that it had.
-  claim every place in (old self).places() { place.field < result }
-  claim if span.to <= before.size {
-    @places() == edited(
-      (old self).places(),
-      span.from,
-      span.to,
-      passage.text().size,
-      relinked(places_of(passage.pieces, passage.fields, span.from), result),
-    )
-  }
-
   first = @fields.size
-  @fields.extend(passage.fields)
-  renumbered = passage.pieces.map(piece => piece.renumbered(first))
+  partners = joining.partners(self, span, passage)
+  arrived = passage.pieces.map(piece => match piece {
+    :blank(own) =>
+      Piece.blank(BlankCopy { field: partners[own.field] else (first + own.field), passage: first })
+    else => piece
+  })
 
-  proof places.renumbering(@pieces, old @fields, @pieces, @fields, 0, 0)
-  proof places.renumbering(passage.pieces, passage.fields, renumbered, @fields, first, span.from)
-  @pieces = splice(@pieces, @fields, span, renumbered + [passage_end])
+  for own, partner in partners {
+    edit joined = @fields[partner else continue]
+    for option in passage.fields[own].options { joined.options.push_unique(option) }
+  }
+
+  // The field of a blank that has joined is left unused, like one whose copies have been erased.
+  @fields.extend(passage.fields)
+  @pieces = splice(@pieces, @fields, span, arrived + [passage_end])
   first
 }
 
-// The blanks that Tab stops at, which are the first of each linked set. Dates need no filling in.
+// Tab stops at a blank's first copy in each passage. Dates need no filling in.
 pub fn Document.stops(self) -> List<Int> {
   claim result == range_list(0, @pieces.size).filter(index => @is_stop(index))
 
-  var stops = List<Int>(), seen = Set<Int>()
+  var stops = List<Int>(), seen = Set<(Size, Int)>()
   for index, piece in @pieces {
-    invariant stops == range_list(0, index).filter(done => @is_stop(done))
-    invariant every field in 0..@fields.size {
-      seen.has(field)
-        == (not @fields[field].is_date and @pieces[..index].any(it => it.field() == field))
-    }
-
-    if piece.field() is some(field) and @field_at(index)?.is_date == false and seen.add(field) {
+    if piece is :blank(blank)
+        and seen.add((blank.field, blank.passage))
+        and not @fields[blank.field].is_date {
       stops.push(index)
     }
   }
@@ -156,13 +152,19 @@ pub fn Document.stops(self) -> List<Int> {
 
 pub spec fn Document.is_stop(self, index: Int) -> Bool {
   0 <= index < @pieces.size
-    and @pieces[index].field() is some(field)
-    and not @fields[field].is_date
-    and not @pieces[..index].any(it => it.field() == field)
+    and @pieces[index] is :blank(blank)
+    and not @fields[blank.field].is_date
+    and not @pieces[..index].any(it => it.field() == blank.field and it.passage() == blank.passage)
 }
 
+// The stops that are still to fill.
 pub fn Document.unfilled(self) -> List<Int> {
   @stops().filter(index => (@field_at(index)?.value else "").is_empty())
+}
+
+// A blank counts once, however many passages it's in.
+pub fn Document.count_to_fill(self) -> Int {
+  Set.of(@unfilled().map(index => @pieces[index].field())).size
 }
 
 // How many places show this blank, counting itself.

@@ -39,11 +39,12 @@ test "an empty blank outlasts an edit beside it, but not one around it" {
   expect document.stops() == [1]
 }
 
-test "two passages from one snippet aren't linked" {
+test "two passages from one snippet are linked, and each has its stops" {
   var document = note()
   _ = document.insert(Span.at(0), note())
   document.fill(1, "Al")
-  expect document.text() == "Hi Al, [Day]. Bye AlHi [Name], [Day]. Bye [Name]"
+  expect document.text() == "Hi Al, [Day]. Bye AlHi Al, [Day]. Bye Al"
+  expect document.stops() == [1, 3, 8, 10] and document.count_to_fill() == 1
 }
 
 test "typing makes one piece" {

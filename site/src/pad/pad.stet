@@ -459,16 +459,6 @@ pub fn Pad.expand(edit self, abbreviation: Span, passage: Document) {
       or (key.is_blank() and @document.text().bytes == start + before.bytes[caret..])
   }
 
-  // The passage's blanks arrive linked as they were, on fields of their own.
-  claim if abbreviation.to <= caret <= before.size {
-    every place in relinked(
-      places_of(passage.pieces, passage.fields, abbreviation.from),
-      (old @document).fields.size,
-    ) {
-      @document.places().has(place)
-    }
-  }
-
   takes_key =
     not passage.stops().is_empty() and @document.text()[abbreviation.to..@selection.to].is_blank()
   @put(

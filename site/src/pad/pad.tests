@@ -3,7 +3,12 @@ import ./passage
 import ./pieces { Piece }
 
 fn snippets() -> Library {
-  library_of([("hi", `Hi {Name}, {Day}. Bye {Name}!`), ("ty", "Thank you"), ("two", `{A}{B}/{A}`)])
+  library_of([
+    ("hi", `Hi {Name}, {Day}. Bye {Name}!`),
+    ("ty", "Thank you"),
+    ("two", `{A}{B}/{A}`),
+    ("yo", `Hi {Who}, {When}. Bye {Who}!`),
+  ])
 }
 
 fn passage_for(name: Str) -> Document { passage.expand([:include(name)], snippets(), _ => "") }
@@ -132,7 +137,7 @@ test "Tab ends where the passage does, wherever that is, and after edits elsewhe
   at = each(0..=33)
   rest = copy pad.document.text()[at..]
   pad.rest_at(at)
-  _ = pad.insert(passage_for(each("hi", "two")))
+  _ = pad.insert(passage_for(each("yo", "two")))
   pad.press("Bo⇥then⇥")
   expect pad.document.text()[pad.selection.from..] == rest
 

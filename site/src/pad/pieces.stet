@@ -51,14 +51,6 @@ pub fn Piece.is_linked_to(self, other: Piece) -> Bool {
   self is :blank(_) and @field() == other.field()
 }
 
-pub fn Piece.renumbered(self, by: Size) -> Piece {
-  if self is :blank(blank) {
-    :blank(BlankCopy { field: blank.field + by, passage: by })
-  } else {
-    self
-  }
-}
-
 pub fn have_fields(pieces: [Piece], fields: [Field]) -> Bool {
   pieces.all(piece => if piece is :blank(blank) { blank.field < fields.size } else { true })
 }

@@ -4,7 +4,7 @@ import ../state/writing
 // Says what the next key will do. Its buttons stand in for Tab on a phone.
 pub view Hint() {
   live document = writing.current.document
-  live waiting = @document.unfilled().size
+  live waiting = @document.count_to_fill()
 
   <footer class="hint">
     <p role="status">

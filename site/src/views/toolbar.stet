@@ -63,7 +63,7 @@ action copy_draft() {
 }
 
 fn loose_ends() -> List<Text> {
-  waiting = writing.current.document.unfilled().size
+  waiting = writing.current.document.count_to_fill()
   quoted = plain_labels(writing.current.document, shelf.library).map(label => "“{label}”")
   var warnings = List<Text>()
   if waiting > 0 {
