@@ -13,3 +13,15 @@ pub fn library_of(entries: [(Str, Str)]) -> Library {
 }
 
 pub fn copy_of(field: Size) -> Piece { :blank(BlankCopy { field }) }
+
+// The last release wrote this, from two snippets that each had a Name.
+pub const old_draft = `{"document":{"pieces":[{"expanded":"Dear "},{"blank":0},{"expanded":", "},`
+  + `{"blank":0},{"expanded":"."},{"expanded":""},{"typed":" "},{"expanded":"Thanks, "},`
+  + `{"blank":1},{"expanded":", for "},{"blank":2},{"expanded":" "},{"blank":3},`
+  + `{"expanded":" on "},{"blank":4},{"expanded":"."},{"expanded":""}],"fields":[`
+  + `{"label":"Name","value":"Ann","options":[],"is_date":false,"passage":0},`
+  + `{"label":"Name","value":"Bob","options":[],"is_date":false,"passage":1},`
+  + `{"label":"+Item","options":[],"is_date":false,"passage":1},`
+  + `{"label":"Time","options":["noon","dusk"],"is_date":false,"passage":1},`
+  + `{"label":"Date","value":"1 May","options":[],"is_date":true,"passage":1}]},`
+  + `"edited":"2027-03-01T09:00:00.000252Z","is_example":false}`

@@ -118,8 +118,11 @@ pub fn Document.insert(edit self, span: Span, passage: Document) -> Int {
   first = @fields.size
   partners = joining.partners(self, span, passage)
   arrived = passage.pieces.map(piece => match piece {
-    :blank(own) =>
-      Piece.blank(BlankCopy { field: partners[own.field] else (first + own.field), passage: first })
+    :blank(own) => Piece.blank(BlankCopy {
+      field: partners[own.field] else (first + own.field),
+      passage: first,
+      arrived_filled: partners[own.field] is some(joined) and @fields[joined].has_text(),
+    })
     else => piece
   })
 
@@ -134,7 +137,7 @@ pub fn Document.insert(edit self, span: Span, passage: Document) -> Int {
   first
 }
 
-// Tab stops at a blank's first copy in each passage. Dates need no filling in.
+// Tab stops at a blank's first copy in each passage, unless there's nothing to fill in.
 pub fn Document.stops(self) -> List<Int> {
   claim result == range_list(0, @pieces.size).filter(index => @is_stop(index))
 
@@ -142,7 +145,8 @@ pub fn Document.stops(self) -> List<Int> {
   for index, piece in @pieces {
     if piece is :blank(blank)
         and seen.add((blank.field, blank.passage))
-        and not @fields[blank.field].is_date {
+        and not @fields[blank.field].is_date
+        and not (blank.arrived_filled and @fields[blank.field].has_text()) {
       stops.push(index)
     }
   }
@@ -154,6 +158,7 @@ pub spec fn Document.is_stop(self, index: Int) -> Bool {
   0 <= index < @pieces.size
     and @pieces[index] is :blank(blank)
     and not @fields[blank.field].is_date
+    and (not blank.arrived_filled or (@fields[blank.field].value else "") == "")
     and not @pieces[..index].any(it => it.field() == blank.field and it.passage() == blank.passage)
 }
 
@@ -165,6 +170,23 @@ pub fn Document.unfilled(self) -> List<Int> {
 // A blank counts once, however many passages it's in.
 pub fn Document.count_to_fill(self) -> Int {
   Set.of(@unfilled().map(index => @pieces[index].field())).size
+}
+
+// Whether there's any blank but a date, even if Tab has no stop for it.
+pub fn Document.has_blanks(self) -> Bool {
+  @pieces.any(piece => piece.field() is some(number) and not @fields[number].is_date)
+}
+
+// The names of the blanks that a passage got filled from its letter.
+pub fn Document.filled_on_arrival(self, passage: Int) -> List<Text> {
+  var labels = Set<Text>()
+  for piece in @pieces {
+    if piece is :blank(blank) and blank.passage == passage and blank.arrived_filled {
+      labels.add(@fields[blank.field].label)
+    }
+  }
+
+  labels.keys()
 }
 
 // How many places show this blank, counting itself.

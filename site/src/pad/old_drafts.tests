@@ -1,16 +1,5 @@
+import ../helpers { old_draft }
 import ./draft { Draft }
-
-// The last release wrote this, from two snippets that each had a Name.
-pub const old_draft = `{"document":{"pieces":[{"expanded":"Dear "},{"blank":0},{"expanded":", "},`
-  + `{"blank":0},{"expanded":"."},{"expanded":""},{"typed":" "},{"expanded":"Thanks, "},`
-  + `{"blank":1},{"expanded":", for "},{"blank":2},{"expanded":" "},{"blank":3},`
-  + `{"expanded":" on "},{"blank":4},{"expanded":"."},{"expanded":""}],"fields":[`
-  + `{"label":"Name","value":"Ann","options":[],"is_date":false,"passage":0},`
-  + `{"label":"Name","value":"Bob","options":[],"is_date":false,"passage":1},`
-  + `{"label":"+Item","options":[],"is_date":false,"passage":1},`
-  + `{"label":"Time","options":["noon","dusk"],"is_date":false,"passage":1},`
-  + `{"label":"Date","value":"1 May","options":[],"is_date":true,"passage":1}]},`
-  + `"edited":"2027-03-01T09:00:00.000252Z","is_example":false}`
 
 test "an old draft keeps its text, links, options and passages" {
   draft = json.decode_saved<Draft>(old_draft)

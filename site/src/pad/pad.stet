@@ -448,9 +448,10 @@ pub fn Pad.trigger(self, library: Library) -> Trigger? {
   }
 }
 
-// Puts a passage in an abbreviation's place. If it has blanks, the space or the new line that set
-// it off goes too, since the caret is about to leave that behind.
-pub fn Pad.expand(edit self, abbreviation: Span, passage: Document) {
+// Puts a passage in an abbreviation's place. If it has a stop, the space or the new line that set
+// it off goes too, since the caret is about to leave that behind. Returns the names of the blanks
+// that arrived filled, which the person has to be told.
+pub fn Pad.expand(edit self, abbreviation: Span, passage: Document) -> List<Text> {
   spec before = (old @document).text()
   spec caret = old @selection.to
   claim if abbreviation.to <= caret and before.slice(abbreviation.to, caret) is some(key) {
@@ -459,18 +460,24 @@ pub fn Pad.expand(edit self, abbreviation: Span, passage: Document) {
       or (key.is_blank() and @document.text().bytes == start + before.bytes[caret..])
   }
 
-  takes_key =
-    not passage.stops().is_empty() and @document.text()[abbreviation.to..@selection.to].is_blank()
-  @put(
-    Span { ..abbreviation, to: if takes_key { @selection.to } else { abbreviation.to } },
-    passage,
-  )
+  // Whether it has a stop depends on what it joins, so it's tried without the key first.
+  if not passage.stops().is_empty()
+      and @document.text()[abbreviation.to..@selection.to].is_blank() {
+    var keyless = copy self
+    filled = keyless.put(Span { ..abbreviation, to: @selection.to }, passage)
+    if keyless.active is not none {
+      self = keyless
+      return filled
+    }
+  }
+
+  @put(abbreviation, passage)
 }
 
 // Puts a passage at the caret, apart from the word before it. If that's in a blank, it goes after
-// the blank's own passage. Returns what it unlinked, as `apply` does.
-pub fn Pad.insert(edit self, passage: Document) -> List<Text> {
-  claim if old @active is none { (old @document).are_cuts_named(old @selection, result) }
+// the blank's own passage. Returns what it unlinked, as `apply` does, and what arrived filled.
+pub fn Pad.insert(edit self, passage: Document) -> (List<Text>, List<Text>) {
+  claim if old @active is none { (old @document).are_cuts_named(old @selection, result.0) }
 
   if @active is some(index) {
     @rest_at(@document.span_of(@document.last_of_passage(index)).to)
@@ -483,15 +490,16 @@ pub fn Pad.insert(edit self, passage: Document) -> List<Text> {
     _ = @overwrite(Change { span: @selection, typed: gap })
   }
 
-  @put(@selection, passage)
-  unlinked
+  (unlinked, @put(@selection, passage))
 }
 
-fn Pad.put(edit self, span: Span, passage: Document) {
+fn Pad.put(edit self, span: Span, passage: Document) -> List<Text> {
   after_caret = @document.text().size - @selection.to
   number = @document.insert(span, passage)
   match @document.stops().first_where(stop => @document.pieces[stop].passage() == number) {
     some(first) => @enter(first)
     none => @rest_at(@document.text().size - after_caret)
   }
+
+  @document.filled_on_arrival(number)
 }

@@ -52,7 +52,7 @@ fn Pad.press(edit self, keys: Str) {
         found = @trigger(snippets())
         @replace_text(@selection, "{key}")
         if key == ' ' and found is some(it) {
-          @expand(it.span, passage_for(it.snippet.abbreviation))
+          _ = @expand(it.span, passage_for(it.snippet.abbreviation))
         }
       }
     }
@@ -146,6 +146,28 @@ test "Tab ends where the passage does, wherever that is, and after edits elsewhe
   pad.select(Span.at(pad.document.text().cut_text("then").0.size + 1))
   pad.press("⇥")
   expect pad.document.text()[pad.selection.from..] == rest
+}
+
+test "a passage with no stop keeps its key, and Tab from within it goes to its end" {
+  expect after("hi Al⇥now⇥ hi PS") == "Hi Al, now. Bye Al! Hi Al, now. Bye Al! PS"
+  expect after("hi Al⇥now⇥ hi {"←".repeat(17)}⇥?") == "Hi Al, now. Bye Al! Hi Al, now. Bye Al!? "
+  expect after("hi Al⇥now⇥ hi ⇤then") == "Hi Al, then. Bye Al! Hi Al, then. Bye Al! "
+}
+
+test "a blank that arrived filled has a stop once it's emptied" {
+  var pad = Pad {}
+  pad.press("hi Al⇥now⇥ hi ")
+  expect pad.document.stops().size == 2
+  pad.press("⇤⇤⌫⇥⇥⇥")
+  expect pad.selection == Span.at("Hi , now. Bye ! Hi ".size) and pad.active is not none
+}
+
+test "a blank that arrived emptied isn't named, and keeps its stop once it's filled" {
+  var pad = Pad {}
+  pad.press("hi ⌫⇥now⇥")
+  expect pad.insert(passage_for("hi")).1 == ["Day"]
+  pad.press("Al⇥⇤")
+  expect pad.selection.from == "Hi Al, now. Bye Al! Hi ".size
 }
 
 test "while a word is being composed, the other blanks keep their places" {
@@ -389,7 +411,7 @@ test "a selection over any edge leaves no part of a label, and names each copy t
       text = spelled(bits)
       pad.select(Span { from: text.first_chars(from).size, to: text.first_chars(to).size })
       unlinked = if replacement == :picking {
-        pad.insert(passage_for("ty"))
+        pad.insert(passage_for("ty")).0
       } else {
         pad.apply(Change { span: pad.selection, typed: replacement.text })
       }

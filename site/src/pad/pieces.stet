@@ -13,6 +13,7 @@ Piece is Json
 pub data BlankCopy {
   field: Size,
   passage: Int = 0,  // The copies from one expansion share this number.
+  arrived_filled: Bool = false,  // It joined a blank that had text, so Tab needn't stop for it.
 }
 
 BlankCopy is Json
@@ -28,6 +29,8 @@ pub data Field {
 }
 
 Field is Json
+
+pub fn Field.has_text(self) -> Bool { @value is some(text) and not text.is_empty() }
 
 pub fn Field.text(self) -> Text { @value else "[{@label}]" }
 

@@ -152,13 +152,23 @@ pub fn step_out() {
 
 pub fn insert(snippet: Snippet) {
   @steps.record(@current)
-  report_unlinked(@current.insert(shelf.passage_for(snippet.parts, Clock.now())))
+  (unlinked, filled) = @current.insert(shelf.passage_for(snippet.parts, Clock.now()))
+  report_unlinked(unlinked)
+  report_filled(filled)
   save_and_show()
 }
 
 fn expand(found: Trigger) {
   @steps.record(@current)
-  @current.expand(found.span, shelf.passage_for(found.snippet.parts, Clock.now()))
+  report_filled(@current.expand(found.span, shelf.passage_for(found.snippet.parts, Clock.now())))
+}
+
+// What the letter says may be wrong for the new passage, and Tab won't stop there.
+fn report_filled(labels: [Text]) {
+  last = labels.last() else return
+  others = labels[..labels.size - 1].join(", ")
+  names = if others.is_empty() { "{last} was" } else { "{others} and {last} were" }
+  toasts.show("{names} filled in from this letter.")
 }
 
 pub fn undo() {

@@ -26,7 +26,7 @@ pub view Hint() {
         "Type an abbreviation, then a space."
       }
     </p>
-    if not @document.stops().is_empty() {
+    if @document.has_blanks() {
       <span class="badge" class.warning={@waiting > 0} class.success={@waiting == 0}>
         if @waiting > 0 {
           "{@waiting.with_noun("blank", "blanks")} to fill"

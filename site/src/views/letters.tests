@@ -1,5 +1,6 @@
 // Blanks that are shared across a letter.
 import test_tabs { BrowserTab, css, role, wait }
+import ../helpers { old_draft }
 import ./steps { keys, notices, open_empty_draft, saved_text }
 
 with test_tabs
@@ -15,6 +16,67 @@ fn after(typed: Str) -> BrowserTab {
   ]))
   keys(tab, typed)
   tab
+}
+
+test "a name is typed once for a whole letter, and corrected once after a reload" {
+  tab = after("gr Ann⇥\nbo ")
+  expect tab.value("Draft") == "Dear Ann,\nThanks, Ann, for order [Order]."
+  expect selected(tab) == (2, "[Order]")
+  expect notices(tab) == ["Name was filled in from this letter."]
+  wait(10s)
+  keys(tab, "A-1⇥\ncl Jo")
+  expect tab.value("Draft") == "Dear Ann,\nThanks, Ann, for order A-1.\nBye, Ann. Ref A-1. Jo"
+  expect notices(tab) == ["Name and Order were filled in from this letter."]
+
+  tab.reload()
+  keys(tab, "{"←".repeat(13)}a")
+  expect tab.value("Draft") == "Dear Anna,\nThanks, Anna, for order A-1.\nBye, Anna. Ref A-1. Jo"
+  expect tab.is_visible("in 3 places")
+  keys(tab, "⇤")
+  expect selected(tab) == (2, "A-1")
+  keys(tab, "⇤")
+  expect selected(tab) == (0, "Anna")
+}
+
+test "a greeting that's added above joins the name below" {
+  tab = after("bo Ann⇥A-1⇥↖\n↖gr ")
+  expect tab.value("Draft") == "Dear Ann, \nThanks, Ann, for order A-1."
+}
+
+test "a passage with no stop is named and typed after, however it's put in" {
+  (how, key) = each(("gr\n", "\n"), ("gr⇥", ""), ("", ""))
+  tab = after("gr Ann⇥\n{how}")
+  if how.is_empty() { tab.click("Insert gr") }
+  keys(tab, "x")
+  expect tab.value("Draft") == "Dear Ann,\nDear Ann,{key}x"
+  expect notices(tab) == ["Name was filled in from this letter."]
+}
+
+test "a snippet's options are added to the letter's blank, and undone with it" {
+  tab = after("tm ⇥\nalt ")
+  expect tab.value("Draft") == "At 10:00.\nOr 10:00. "
+  keys(tab, each("⇤", "←←←"))
+  expect tab.texts(role(:option)) == ["noon", "dusk"]
+  tab.click(role(:option, "dusk"))
+  expect tab.value("Draft") == "At dusk.\nOr dusk. "
+
+  for _ in 0..2 { tab.press("ctrl+z") }
+  keys(tab, "⇤")
+  expect tab.value("Draft") == "At 10:00.\nalt " and selected(tab) == (0, "10:00")
+  expect tab.count(role(:option)) == 0
+}
+
+test "a snippet's first value gives way to the letter's text" {
+  expect after("alt ⇥\ntm ").value("Draft") == "Or noon.\nAt noon. "
+}
+
+test "a draft from the last release opens with its links, and can be joined" {
+  tab = after("")
+  tab.store_file("drafts/old", old_draft.bytes)
+  tab.reload()
+  keys(tab, "↘\ngr ←←←y")
+  expect tab.value("Draft")
+    == "Dear Ann, Ann. Thanks, Boyb, for [+Item] [Time] on 1 May.\nDear Boyb, "
 }
 
 test "an unfilled blank is joined, counts once, and has a stop in each passage" {

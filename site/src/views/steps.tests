@@ -49,6 +49,7 @@ pub fn keys(tab: BrowserTab, typed: Str) {
       '«' => "ctrl+backspace"
       '»' => "ctrl+delete"
       '↖' => "ctrl+home"
+      '↘' => "ctrl+end"
       '⎋' => "escape"
       '←' => "left"
       '⇠' => "shift+left"
