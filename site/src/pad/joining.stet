@@ -35,7 +35,7 @@ pub fn partners(draft: Document, span: Span, passage: Document) -> List<Size?> {
 fn candidate(document: Document, index: Int, lines: [Int], offset: Int) -> Candidate? {
   number = try document.pieces[index].field()
   field = document.fields[number]
-  if field.is_date { return none }
+  if field.is_date or field.is_own { return none }
   Candidate {
     field: number,
     name: unicode.lower_simple(field.label),

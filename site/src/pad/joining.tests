@@ -56,6 +56,12 @@ test "a date neither joins nor is joined" {
   expect joined([`{Date: soon} *`], `{@today}`) == "soon 1 May"
 }
 
+test "a passage's own blank neither joins nor is joined, and doesn't hide one that can be" {
+  expect joined([`{N: a} *`], `{N} {+n}`) == "a [N] [N]"
+  expect joined([`{+N: a} *`], each(`{N}`, `{+N}`)) == "a [N]"
+  expect joined([`{N: a}`, `{+N: b} *`], `{N}`) == "ab a"
+}
+
 test "the letter's blank keeps its label and its text, and gains the options" {
   value = each(none, some(""), some("x"))
   var draft = passage_of(`{Size: S | M}`)

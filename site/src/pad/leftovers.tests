@@ -2,7 +2,7 @@ import ../helpers { copy_of, library_of }
 import ./pieces { Field, Piece }
 
 fn snippets() -> Library {
-  library_of([("a", `{Name} {@today} [sic]`), ("b", `{Émile: x | y} {Size [cm]}`)])
+  library_of([("a", `{Name} {@today} [sic]`), ("b", `{Émile: x | y} {Size [cm]} {+Item}`)])
 }
 
 fn found_in(text: Str) -> List<Text> {
@@ -10,6 +10,7 @@ fn found_in(text: Str) -> List<Text> {
 }
 
 expect found_in("[[name]] [NAME] [name] [éMILE]") == ["[name]", "[NAME]", "[éMILE]"]
+expect found_in("[item] [+Item]") == ["[item]"]
 expect found_in("[size [CM]] [cm]") == ["[size [CM]]"]
 expect found_in("Name [sic] [Date] [x] [ Name ] [Names] [] [Name") == []
 

@@ -22,7 +22,7 @@ pub spec fn is_passage_of(passage: Document, parts: [Part]) -> Bool {
       every j, second in parts {
         if first is :blank(a) and second is :blank(b) {
           passage.pieces[i].is_linked_to(passage.pieces[j])
-            == (unicode.lower_simple(a.label) == unicode.lower_simple(b.label))
+            == (unicode.lower_simple(a.name()) == unicode.lower_simple(b.name()))
         }
       }
     }
@@ -57,7 +57,8 @@ fn link(parts: [Part], show_date: fn(DateRule) -> Text) -> Document {
     match part {
       :wording(text) => pieces.push(:expanded(text))
       :blank(blank) => {
-        at = fields.position_or_insert(:blank(blank.link_key()), Field { label: blank.label })
+        at = fields.position_or_insert(:blank(blank.link_key()), Field { label: blank.name() })
+        if blank.is_own() { fields.value_at(at).is_own = true }
         for option in blank.options { fields.value_at(at).options.push_unique(option) }
         pieces.push(:blank(BlankCopy { field: at }))
       }

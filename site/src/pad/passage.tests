@@ -22,9 +22,22 @@ test "a lone option and a date start out filled, and Tab stops only at the first
   expect passage.stops() == [0] and passage.unfilled() == []
 }
 
+test "one mark counts for every blank of that name, in an included snippet too" {
+  passage = expanded(each(`{Name} {+ NAME: a | b} {>bye}`, `{+Name: a | b} {>bye}`))
+  expect passage.fields == [Field { label: "Name", options: ["a", "b"], is_own: true }]
+  expect expanded(`{>bye} {+Name: Al}`).fields
+    == [Field { label: "name", value: "Al", is_own: true }]
+}
+
+test "only a first plus sign that has a name after it is a mark" {
+  expect expanded(`{+} {++1} {a+}`).fields.map(it => (it.label, it.is_own))
+    == [("+", false), ("+1", true), ("a+", false)]
+}
+
 table Label   | written: Str | name: Str {
   plain       | "Name"       | "name"
   shouted     | "NAME"       | "name"
+  marked      | "+Name"      | "name"
   longer      | "Name 2"     | "name 2"
   accented    | "Émile"      | "émile"
   lowered     | "émile"      | "émile"

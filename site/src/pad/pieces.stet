@@ -26,6 +26,7 @@ pub data Field {
   value: Text? = none,  // It's none until the blank has been filled in.
   options: List<Text> = [],
   is_date: Bool = false,
+  is_own: Bool = false,  // It's kept to its passage, so it neither joins nor is joined.
 }
 
 Field is Json

@@ -1,3 +1,5 @@
+import ../helpers { library_of }
+
 // A file as Export wrote it, with each kind of part. People keep these, so it has to stay readable.
 const exported = `[{"abbreviation":"sig","title":"","parts":[{"wording":"Jo"}]},`
   + `{"abbreviation":";hi","title":"Hello","parts":[{"wording":"Hi "},`
@@ -16,4 +18,10 @@ test "a file that has lost any stretch is refused, or else can be edited" (from:
   for snippet in snippets {
     expect template.parse(template.source_of(snippet.parts)) == snippet.parts
   }
+}
+
+test "a mark is kept in a file" {
+  source = `{+Item: pen | ink} {Item} {+}`
+  snippets = read(write(library_of([("itm", source)]))) else panic("it should be readable")
+  expect snippets.map(it => template.source_of(it.parts)) == [source]
 }

@@ -48,15 +48,17 @@ pub fn Entry.parts(self) -> List<Part> {
   template.parse(@source) catch _ { [] }
 }
 
-// One label for each set of linked blanks.
-pub fn Entry.labels(self) -> List<Text> {
-  var labels = Map<Text, Text>()
+// The first of each set of linked blanks.
+pub fn Entry.blanks(self) -> List<Blank> {
+  var blanks = Map<Text, Blank>()
   for part in @parts() {
-    if part is :blank(blank) { _ = labels.get_or_insert(blank.link_key(), blank.label) }
+    if part is :blank(blank) { _ = blanks.get_or_insert(blank.link_key(), blank) }
   }
 
-  labels.values()
+  blanks.values()
 }
+
+pub fn Entry.labels(self) -> List<Text> { @blanks().map(blank => blank.name()) }
 
 pub fn Problem.message(self) -> Text {
   match self {

@@ -1,6 +1,7 @@
 // The parts that a snippet is made of, and how they're written.
 //
 //     {Name}                 a blank, which is linked to every other that has its label
+//     {+Item}                a passage's own blank, which the rest of the letter doesn't share
 //     {Place: here | there}  a choice. With one option, it's a blank that starts out filled
 //     {@today + 3 days}      a calculated date
 //     {>sig}                 another snippet
@@ -9,6 +10,7 @@ import json { Json }
 import unicode
 import ./dates { DateRule }
 
+// The label is as it's written, with any mark.
 pub data Blank { label: Text, options: List<Text> = [] }
 
 pub type Part = wording(Text) | blank(Blank) | date(DateRule) | include(abbreviation: Text)
@@ -16,8 +18,16 @@ Part is Json
 
 pub type Mistake = unclosed(Text) | unnamed(Text) | unknown_date(Text)
 
-// Two blanks are linked if they have the same key, so {name} goes with {Name}.
-pub fn Blank.link_key(self) -> Text { unicode.lower_simple(@label) }
+// A plus sign by itself is a name, as it was in the snippets that were saved before there were
+// marks.
+pub fn Blank.is_own(self) -> Bool { @label.starts_with("+") and @label != "+" }
+
+pub fn Blank.name(self) -> Text {
+  if @is_own() { @label.trim_prefix("+").trim() } else { @label }
+}
+
+// Two blanks are linked if they have the same key, so {name} goes with {Name} and {+Name}.
+pub fn Blank.link_key(self) -> Text { unicode.lower_simple(@name()) }
 
 pub fn parse(source: Str) -> List<Part> fails Mistake {
   var parts = List<Part>(), rest = source

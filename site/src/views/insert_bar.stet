@@ -37,10 +37,18 @@ pub view InsertBar(edit entry: Entry) {
       >
         "A new blank"
       </MenuItem>
-      for name in @entry.labels() {
-        <MenuItem on.click={insert("\{{name}}")}>"Linked to {name}"</MenuItem>
+      for blank in @entry.blanks() key blank.label {
+        <MenuItem on.click={insert("\{{blank.label}}")}>"Linked to {blank.name()}"</MenuItem>
       }
     </Menu>
+    <button
+      type="button"
+      class="small"
+      title="A blank that’s new each time, and isn’t shared with the rest of the letter"
+      on.click={insert(`{+`, to_select: unused_label("Item", @entry.labels()), after: "}")}
+    >
+      <Icon name={icons.plus}/>"Own blank"
+    </button>
     <button
       type="button"
       class="small"

@@ -19,6 +19,19 @@ test "the buttons write at the caret, and leave a label ready to be typed over" 
   expect tab.value("Text") == `é{Who}.{Who}{>sig}{Choice: this | that}`
 }
 
+test "a passage's own blank has a button, and is shown and linked by its name" {
+  tab = open_snippets()
+  write_snippet(tab, "x", `{+item}`)
+  tab.click("Own blank")
+  expect tab.value("Text") == `{+item}{+Item 2}`
+  keys(tab, "Size")
+  tab.press("end")
+  tab.click("Blank")
+  tab.click("Linked to Size")
+  expect tab.value("Text") == `{+item}{+Size}{+Size}`
+  expect tab.texts(css("dialog mark")) == ["[item]", "[Size]", "[Size]"]
+}
+
 test "each date is what its label says" {
   tab = open_snippets()
   tab.click("New snippet")

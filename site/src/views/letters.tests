@@ -11,6 +11,7 @@ fn after(typed: Str) -> BrowserTab {
     ("gr", `Dear {Name},`),
     ("bo", `Thanks, {Name}, for order {Order}.`),
     ("cl", `Bye, {name}. Ref {Order}.`),
+    ("itm", `{+Item} for {Name} ({Item}).`),
     ("tm", `At {Time: 10:00}.`),
     ("alt", `Or {Time: noon | dusk}.`),
   ]))
@@ -36,6 +37,13 @@ test "a name is typed once for a whole letter, and corrected once after a reload
   expect selected(tab) == (2, "A-1")
   keys(tab, "⇤")
   expect selected(tab) == (0, "Anna")
+}
+
+test "each line of an order has its own item, even after a reload" {
+  tab = after("gr Ann⇥\nitm Pen⇥\n")
+  if each(false, true) { tab.reload() }
+  keys(tab, "itm Ink")
+  expect tab.value("Draft") == "Dear Ann,\nPen for Ann (Pen).\nInk for Ann (Ink)."
 }
 
 test "a greeting that's added above joins the name below" {
