@@ -42,6 +42,11 @@ kbd { border-radius: 4px; background: var(--page) }
   .top { grid-template-columns: auto auto; justify-content: space-between; padding: .5rem .75rem }
 }
 
+/* The notice of a blank that was filled in mustn't cover the hint, which has Separate. */
+@media (min-width: 56rem) {
+  .toasts { --toasts-inset: auto 1rem 7.5rem auto }
+}
+
 /* Parts that several screens use */
 
 .leaf { border: 1px solid var(--border); border-radius: 14px; background: var(--page); box-shadow: var(--lift) }

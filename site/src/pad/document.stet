@@ -137,6 +137,25 @@ pub fn Document.insert(edit self, span: Span, passage: Document) -> Int {
   first
 }
 
+// Whether a piece is a blank that has copies in another passage.
+pub fn Document.is_shared(self, index: Int) -> Bool {
+  require 0 <= index < @pieces.size
+
+  @pieces.any(it => it.is_linked_to(@pieces[index]) and it.passage() != @pieces[index].passage())
+}
+
+// Gives a blank's copies in one passage a field of their own.
+pub fn Document.separate(edit self, index: Int) {
+  require 0 <= index < @pieces.size
+
+  :blank(shared) = copy @pieces[index] else panic("only a blank can be separated")
+  own = Piece.blank(BlankCopy { field: @fields.size, passage: shared.passage })
+  @fields.push(copy @fields[shared.field])
+  @pieces = @pieces.map(
+    it => if it.field() == shared.field and it.passage() == shared.passage { own } else { it }
+  )
+}
+
 // Tab stops at a blank's first copy in each passage, unless there's nothing to fill in.
 pub fn Document.stops(self) -> List<Int> {
   claim result == range_list(0, @pieces.size).filter(index => @is_stop(index))

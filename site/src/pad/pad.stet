@@ -399,6 +399,17 @@ pub fn Pad.fill(edit self, text: Str, after_caret: Str = "") {
   @selection = Span.at(@document.span_of(index).from + text.size)
 }
 
+pub fn Pad.can_separate(self) -> Bool { @active is some(index) and @document.is_shared(index) }
+
+// Unlinks the active blank from the other passages, and selects it. Returns false if it's in none.
+pub fn Pad.separate(edit self) -> Bool {
+  index = @active else return false
+  if not @document.is_shared(index) { return false }
+  @document.separate(index)
+  @enter(index)
+  true
+}
+
 // Tab goes through a passage's blanks, and then to its end. From elsewhere it goes to the next
 // blank that's still to be filled. Returns false if there's nowhere to go.
 pub fn Pad.go_forward(edit self) -> Bool {

@@ -170,6 +170,15 @@ test "a blank that arrived emptied isn't named, and keeps its stop once it's fil
   expect pad.selection.from == "Hi Al, now. Bye Al! Hi ".size
 }
 
+test "separating takes all of one passage's copies, and leaves the others linked" {
+  var pad = Pad {}
+  pad.press("hi A⇥1⇥ hi hi {"←".repeat(18)}")
+  expect pad.separate() and not pad.separate()
+  expect pad.selection.from == "Hi A, 1. Bye A! Hi A, 1. Bye ".size
+  pad.press("B⇤⇤⇤C")
+  expect pad.document.text() == "Hi C, 1. Bye C! Hi B, 1. Bye B! Hi C, 1. Bye C! "
+}
+
 test "while a word is being composed, the other blanks keep their places" {
   var pad = Pad {}
   pad.press("hi ")
@@ -256,6 +265,7 @@ type Step =
   | press(Keys)
   | select(u8, u8)
   | pick
+  | separate
   | erase(Stride, is_backward: Bool)
   | rewrite(u8, u8, Correction, caret: u8)
 
@@ -270,6 +280,7 @@ test "whatever is done, the caret is in the text, and in the active blank" (step
         to: text.first_chars(max(a, b)).size,
       })
       :pick => _ = pad.insert(passage_for("hi"))
+      :separate => _ = pad.separate()
       :erase(stride, is_backward) => pad.erase(stride, is_backward)
       :rewrite(a, b, correction, caret) => {
         changed = text.first_chars(a) + correction.text + text[text.first_chars(b).size..]

@@ -145,6 +145,15 @@ pub fn choose(option: Str) {
   save_and_show()
 }
 
+// Returns false if there's nothing to separate.
+pub fn separate() -> Bool {
+  before = copy @current
+  if not @current.separate() { return false }
+  @steps.record(before)
+  save_and_show()
+  true
+}
+
 pub fn step_out() {
   @current.step_out()
   save_and_show()

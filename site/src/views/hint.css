@@ -9,6 +9,8 @@
   font-size: .875rem;
 }
 
-p { display: flex; flex: 1; flex-wrap: wrap; align-items: center; gap: .1rem .9rem; min-width: 0; margin: 0 }
+.advice, p { display: flex; flex-wrap: wrap; align-items: center; gap: .1rem .9rem; min-width: 0; margin: 0 }
+.advice { flex: 1; row-gap: .3rem }
+.separate { display: inline-flex; align-items: center; gap: .5rem }
 strong { color: var(--foreground) }
 .links { display: inline-flex; align-items: center; gap: .3rem; color: var(--primary-text) }

@@ -39,6 +39,43 @@ test "a name is typed once for a whole letter, and corrected once after a reload
   expect selected(tab) == (0, "Anna")
 }
 
+fn click_mark(tab: BrowserTab, index: Int) {
+  (pad, mark) = (tab.bounding_box("Draft"), tab.bounding_boxes(css(".paper mark"))[index])
+  tab.point_at("Draft", mark.x - pad.x + 12.0, mark.y - pad.y + 10.0)
+  tab.pointer_down()
+  tab.pointer_up()
+}
+
+test "Separate gives one passage its own name, which the next snippet joins" {
+  tab = after("gr Ann⇥\nbo A-1")
+  tab.resize(each(1024, 360), 740)
+  expect not tab.is_visible("Separate")
+  click_mark(tab, 1)
+  expect not tab.overflows_horizontally(css("html, main, .hint"))
+  tab.click("Separate")
+  keys(tab, "Bob")
+  expect tab.value("Draft") == "Dear Ann,\nThanks, Bob, for order A-1."
+  expect not tab.is_visible("Separate")
+
+  tab.reload()
+  keys(tab, "↘\ncl ")
+  expect tab.value("Draft") == "Dear Ann,\nThanks, Bob, for order A-1.\nBye, Bob. Ref A-1. "
+  keys(tab, "⇤⇤")
+  expect selected(tab) == (1, "Bob")
+}
+
+test "the hint names Separate's shortcut, and one Undo links the blank back" {
+  tab = after("gr Ann⇥\nbo A-1{"←".repeat(17)}")
+  expect tab.texts(css(".hint .separate kbd kbd")) == ["Ctrl", "Shift", "L"]
+
+  // The second press has nothing to separate, and is no step to undo.
+  for _ in 0..2 { tab.press("ctrl+shift+l") }
+  expect selected(tab) == (1, "Ann") and not tab.is_visible("in 2 places")
+  tab.press("ctrl+z")
+  keys(tab, "n")
+  expect tab.value("Draft") == "Dear Annn,\nThanks, Annn, for order A-1."
+}
+
 test "each line of an order has its own item, even after a reload" {
   tab = after("gr Ann⇥\nitm Pen⇥\n")
   if each(false, true) { tab.reload() }

@@ -3,6 +3,7 @@ import browser
 import widgets/combobox
 import widgets/shortcuts
 import ../state/writing
+import ./hint
 import ./layers { Layers }
 
 pub view Paper() {
@@ -98,6 +99,7 @@ fn run_shortcut(key: KeyEvent) {
   match shortcuts.keys_of(key) else return {
     "mod+z" => writing.undo()
     "mod+shift+z" | "mod+y" => writing.redo()
+    hint.separate_keys => if not writing.separate() { return }
     else => return
   }
 
