@@ -1,17 +1,25 @@
 // Turns repeated phrases into proposed snippets.
 import unicode
 import ../pad/document { Document, text_has_piece }
+import ../pad/letters { dividers, letter_at }
 import ../snippets/template { Blank, Part, add_wording, can_be_option, unused_label }
 import ./alignment { Column, widest_gap }
 import ./labels
-import ./proposal { Example, Proposal }
+import ./proposal { Example, Proposal, names_to_mark }
 import ./repeats { Repeat }
 import ./tokens { Token, tokenize }
 
 const max_options = 5
 
 // A stretch of a draft that was written by hand.
-pub data Source { draft_id: Text, text: Text }
+pub data Source {
+  draft_id: Text,
+  text: Text,
+  first_letter: Int = 0,
+  dividers: List<Int> = [],  // They're counted from the start of this text.
+}
+
+fn Source.letter_at(self, offset: Int) -> Int { @first_letter + letter_at(@dividers, offset) }
 
 pub fn sources_in(draft_id: Str, document: Document) -> List<Source> {
   claim every source in result {
@@ -28,9 +36,19 @@ pub fn sources_in(draft_id: Str, document: Document) -> List<Source> {
     text_has_piece(document, i)
   }
 
-  document.pieces.filter_map(piece => {
-    if piece is :typed(text) { some(Source { draft_id, text }) } else { none }
-  })
+  lines = dividers(document.text())
+  var sources = List<Source>()
+  for index, span in document.spans() {
+    :typed(text) = document.pieces[index] else continue
+    sources.push(Source {
+      draft_id,
+      text,
+      first_letter: letter_at(lines, span.from),
+      dividers: lines.filter(at => span.from <= at < span.to).map(at => at - span.from),
+    })
+  }
+
+  sources
 }
 
 pub spec fn is_quoted(example: Example, sources: [Source]) -> Bool {
@@ -59,19 +77,34 @@ fn proposal_for(repeat: Repeat, tokens: [Token], sources: [Source], texts: [Text
   pattern = pattern_of(repeat, tokens, texts)
   var examples = List<Example>()
   for row, first in repeat.columns[0] {
+    source = sources[tokens[first].source]
     examples.push(Example {
-      draft_id: sources[tokens[first].source].draft_id,
+      draft_id: source.draft_id,
       text: repeat.passage(row, tokens, texts),
       values: Map.of_pairs(pattern.labels.map((values, label) => (label, values[row]))),
+      copies: pattern.copies.map(((label, starts)) => (label, source.letter_at(starts[row]))),
     })
   }
 
-  Proposal.checked(pattern.parts, examples)
+  Proposal.checked(with_marks(pattern.parts, names_to_mark(examples)), examples)
+}
+
+fn with_marks(parts: [Part], names: Set<Text>) -> List<Part> {
+  parts.map(part => match part {
+    :blank(blank) if names.has(blank.label) =>
+      Part.blank(Blank { ..blank, label: "+{blank.label}" })
+    else => part
+  })
 }
 
 // `labels` has each blank's label, under what the passages had in it. So places that varied
-// together get one label, and are linked.
-data Pattern { parts: List<Part> = [], labels: Map<List<Text>, Text> = Map() }
+// together get one label, and are linked. `copies` has each place's label, and where it starts in
+// each passage's source.
+data Pattern {
+  parts: List<Part> = [],
+  labels: Map<List<Text>, Text> = Map(),
+  copies: List<(Text, List<Int>)> = [],
+}
 
 fn pattern_of(repeat: Repeat, tokens: [Token], texts: [Text]) -> Pattern {
   var pattern = Pattern {}
@@ -98,7 +131,9 @@ fn Pattern.add_gap(edit self, left: Column, right: Column, tokens: [Token], text
     var space = unicode.split_prefix_where(gaps[0], c => c.is_space()).0
     for gap in gaps { space = space.common_prefix(gap) }
     add_wording(edit @parts, space)
-    @add_blank(gaps.map(gap => "{gap[space.size..]}"))
+    values = gaps.map(gap => "{gap[space.size..]}")
+    @add_blank(values)
+    @copies.push((@labels[values], left.map(at => Int(tokens[at].span.to) + space.size)))
   }
 
   add_wording(edit @parts, space_before(right[0], tokens, texts))

@@ -1,6 +1,7 @@
 import ../pad/change { Change }
 import ../pad/pad { Pad }
 import ../pad/passage
+import ../pad/pieces { Piece }
 import ../snippets/library { Library }
 
 fn proposals(texts: [Text]) -> List<Proposal> {
@@ -49,6 +50,11 @@ test "a blank keeps a space that only some passages have before it" {
 // Expands a proposal in the pad, and types an example's values a key at a time.
 fn retyped(proposal: Proposal, example: Example) -> Text {
   var sheet = Pad {}
+  retype(edit sheet, proposal, example)
+  sheet.document.text()
+}
+
+fn retype(edit sheet: Pad, proposal: Proposal, example: Example) {
   _ = sheet.insert(passage.expand(proposal.parts, Library(), _ => ""))
   while sheet.active_field() is some(field) {
     value = example.values[field.label]
@@ -59,8 +65,6 @@ fn retyped(proposal: Proposal, example: Example) -> Text {
 
     _ = sheet.go_forward()
   }
-
-  sheet.document.text()
 }
 
 test "a name and the date on the line below can be typed back into a proposal" {
@@ -113,7 +117,7 @@ test "every repeat becomes a snippet that survives the editor" (a: [Edit], b: [E
       text = saved
         .map(part => match part {
           :wording(wording) => wording
-          :blank(blank) => example.values[blank.label]
+          :blank(blank) => example.values[blank.name()]
           else => panic("only wording and blanks are learned")
         })
         .join("")
@@ -129,5 +133,100 @@ test "every passage can be typed back, a line to a blank" (a: [Edit], b: [Edit],
       expect example.values.all((_, value) => not value.has('\n'))
       expect retyped(proposal, example) == example.text
     }
+  }
+}
+
+fn learned_in(pieces: List<Piece>) -> List<Proposal> {
+  propose(sources_in("one", Document.made_of(pieces, [])))
+}
+
+fn parcel(number: Str, way: Str) -> Text {
+  "Please note that parcel {number} left our main warehouse by {way} early this morning."
+}
+
+test "a blank is marked just when its text differed in one letter, whoever wrote the line" {
+  (between, mark) = each(
+    ([Piece.typed("\n")].list(), "+"),
+    ([Piece.typed("\n--\n")].list(), "+"),
+    ([Piece.expanded("\nPS\n")].list(), "+"),
+    ([Piece.typed("\n---\n")].list(), ""),
+    ([Piece.expanded("\n---\n")].list(), ""),
+    ([Piece.typed("\n-"), :expanded("--"), :typed("\n")].list(), ""),
+  )
+  pieces = [Piece.typed(parcel("A-1", "van"))] + between + [Piece.typed(parcel("B-2", "van"))]
+  expect learned_in(pieces).map(it => template.source_of(it.parts))
+    == [parcel("\{{mark}Parcel}", "van")]
+}
+
+test "a blank that differed only between letters isn't marked, beside one that is" {
+  text = "{parcel("A-1", "van")}\n{parcel("B-2", "van")}\n---\n{parcel("C-3", "post")}"
+  expect learned_in([:typed(text)]).map(it => template.source_of(it.parts))
+    == [parcel(`{+Parcel}`, `{Detail: van | post}`)]
+}
+
+fn with_footer(above: Str, below: Str) -> Text {
+  "We have now sent you parcel {above} by road today.\n---\nPlease quote case {below} when you write."
+}
+
+test "in a passage that runs over a line, it's the letter of each copy that counts" {
+  (first, second, wanted) = each(
+    ("3", "4", with_footer(`{Parcel}`, `{Case}`)),
+    ("1", "2", with_footer(`{+Parcel}`, `{+Parcel}`)),
+  )
+  text = "{with_footer("1", first)}\n{with_footer("2", second)}"
+  expect learned_in([:typed(text)]).map(it => template.source_of(it.parts)) == [wanted]
+}
+
+table Way | text: Str {
+  van     | "van"
+  post    | "post"
+  air     | "air mail"
+}
+
+type Line { is_first_parcel: Bool, way: Way, starts_letter: Bool }
+type Lines = List<Line> where 2 <= it.size <= 6
+
+test "used again and again in one letter, a proposal gives back all that it learned there" (
+  lines: Lines,
+) {
+  var letters: List<List<Text>> = [[]]
+  for line in lines {
+    if line.starts_letter { letters.push([]) }
+    letters[letters.size - 1].push(
+      parcel(if line.is_first_parcel { "A-1" } else { "B-2" }, line.way.text)
+    )
+  }
+
+  // Each line has a stretch to itself, so that no two are taken for one passage.
+  var pieces = List<Piece>()
+  for written in letters {
+    for text in written { pieces.extend([:typed(text), :expanded("\n")]) }
+    pieces.push(:expanded("---\n"))
+  }
+
+  [proposal] = learned_in(pieces) else panic("the lines have one pattern")
+  var sheet = Pad {}, next = 0
+  for written in letters {
+    for _ in written {
+      retype(edit sheet, proposal, proposal.examples[next])
+      _ = sheet.apply(Change { span: sheet.selection, typed: "\n" })
+      next += 1
+    }
+
+    _ = sheet.apply(Change { span: sheet.selection, typed: "---\n" })
+  }
+
+  expect sheet.document.text() == Document.made_of(pieces, []).text()
+}
+
+test "so does one whose passages differ in any way" (a: [Edit], b: [Edit], c: [Edit]) {
+  for proposal in learned_in([:typed([edited(a), edited(b), edited(c)].join("\n"))]) {
+    var sheet = Pad {}
+    for example in proposal.examples {
+      retype(edit sheet, proposal, example)
+      _ = sheet.apply(Change { span: sheet.selection, typed: "\n" })
+    }
+
+    expect sheet.document.text() == proposal.examples.map(it => "{it.text}\n").join("")
   }
 }

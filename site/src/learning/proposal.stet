@@ -6,8 +6,14 @@ import ../snippets/library { Library }
 import ../snippets/template { Part }
 import ./abbreviate { abbreviation_for }
 
-// A passage as it was written, and what it had in each blank, by label.
-pub data Example { draft_id: Text, text: Text, values: Map<Text, Text> }
+// A passage as it was written, and what it had in each blank, by name.
+pub data Example {
+  draft_id: Text,
+  text: Text,
+  values: Map<Text, Text>,
+  // The name and the letter of each copy of a blank. A passage may run over a dividing line.
+  copies: List<(Text, Int)> = [],
+}
 
 pub type Proposal { pub readonly parts: List<Part>, pub readonly examples: List<Example> }
   // A proposed snippet can reproduce every passage it was learned from.
@@ -16,14 +22,51 @@ pub type Proposal { pub readonly parts: List<Part>, pub readonly examples: List<
   // It's saved by way of the editor's text, and owes nothing to the date or to other snippets.
   claim survives_editor(@parts)
   claim @parts.all(is_fixed)
+  // Used again in one letter, it asks afresh for just the blanks that need new text there.
+  claim every part in @parts {
+    if part is :blank(blank) {
+      blank.is_own() == differs_in_a_letter(blank.name(), @examples)
+    }
+  }
+
+pub spec fn differs_in_a_letter(name: Text, examples: [Example]) -> Bool {
+  any a in examples {
+    any b in examples {
+      a.draft_id == b.draft_id
+        and a.values.get(name) != b.values.get(name)
+        and any place in a.copies { place.0 == name and b.copies.has(place) }
+    }
+  }
+}
+
+// The blanks whose text differed between two passages in one letter.
+pub fn names_to_mark(examples: [Example]) -> Set<Text> {
+  claim every name: Text { result.has(name) == differs_in_a_letter(name, examples) }
+
+  var names = Set<Text>(), first_seen = Map<(Text, Text, Int), Int>()
+  for index, example in examples {
+    for (name, letter) in example.copies {
+      first = first_seen.get_or_insert((example.draft_id, name, letter), index)
+      if examples[first].values.get(name) != example.values.get(name) { names.add(name) }
+    }
+  }
+
+  names
+}
 
 pub fn Proposal.checked(parts: List<Part>, examples: List<Example>) -> Proposal? {
   claim if result is some(proposal) { identical(proposal.examples, examples) }
 
+  marked = names_to_mark(examples)
   if examples.size >= 2
       and examples.all(example => reproduces(parts, example))
       and survives_editor(parts)
-      and parts.all(is_fixed) {
+      and parts.all(is_fixed)
+      and parts.all(part => if part is :blank(it) {
+        it.is_own() == marked.has(it.name())
+      } else {
+        true
+      }) {
     Proposal { parts, examples }
   } else {
     none

@@ -25,3 +25,15 @@ test "a blank that the editor would read as something else isn't proposed" {
 test "nor is a date, which would read differently tomorrow" {
   expect Proposal.checked(template.parse(`Hi {Name}{@today}`), greetings("Name")) is none
 }
+
+test "a blank has to be marked just when its text differed in one letter" {
+  (label, second_letter) = (each("Name", "+Name"), each(0, 1))
+  examples = greetings("Name").map(it => Example {
+    ..it,
+    draft_id: "one",
+    copies: [("Name", if it.text == "Hi Al" { 0 } else { second_letter })],
+  })
+
+  is_right = (label == "+Name") == (second_letter == 0)
+  expect (Proposal.checked(greeting(label), examples) is not none) == is_right
+}

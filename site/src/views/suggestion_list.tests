@@ -71,3 +71,34 @@ test "what a snippet wrote isn't proposed, even once the snippet has gone" {
   show_suggestions(tab)
   expect tab.has_text(css(".empty"), "Nothing new.")
 }
+
+fn note(parcel: Str) -> Text {
+  "Please note that parcel {parcel} left our main warehouse early this morning."
+}
+
+test "a blank that differed in one letter is marked, so the snippet can write that letter again" {
+  tab = open_empty_draft()
+  written = "{note("A-17")}\n{note("B-42")}"
+  tab.paste("Draft", written)
+  show_suggestions(tab)
+  expect tab.texts(css("article mark")) == ["[Parcel]", "A-17"]
+  tab.click("Make it a snippet")
+  expect tab.value("Text") == note(`{+Parcel}`)
+  tab.type("Abbreviation", "pn")
+  tab.click("Save snippet")
+
+  tab.click("Write")
+  tab.click("New draft")
+  keys(tab, "pn A-17⇥\npn B-42")
+  expect tab.value("Draft") == written
+}
+
+test "one that differed only between drafts or letters isn't" {
+  tab = open_empty_draft()
+  tab.paste("Draft", note("A-17"))
+  if each(true, false) { tab.click("New draft") } else { keys(tab, "\n---\n") }
+  tab.paste("Draft", note("B-42"))
+  show_suggestions(tab)
+  tab.click("Make it a snippet")
+  expect tab.value("Text") == note(`{Parcel}`)
+}
