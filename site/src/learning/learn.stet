@@ -1,6 +1,6 @@
 // Turns repeated phrases into proposed snippets.
 import unicode
-import ../pad/document { Document, text_has_piece }
+import ../pad/document { Document }
 import ../pad/letters { dividers, letter_at }
 import ../snippets/template { Blank, Part, add_wording, can_be_option, unused_label }
 import ./alignment { Column, widest_gap }
@@ -28,12 +28,6 @@ pub fn sources_in(draft_id: Str, document: Document) -> List<Source> {
 
   claim every text: Text {
     result.any(it => it.text == text) == document.pieces.has(:typed(text))
-  }
-
-  prove every i, piece in document.pieces {
-    document.text().contains(piece.text(document.fields))
-  } by {
-    text_has_piece(document, i)
   }
 
   lines = dividers(document.text())

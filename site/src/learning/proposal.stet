@@ -43,15 +43,47 @@ pub spec fn differs_in_a_letter(name: Text, examples: [Example]) -> Bool {
 pub fn names_to_mark(examples: [Example]) -> Set<Text> {
   claim every name: Text { result.has(name) == differs_in_a_letter(name, examples) }
 
-  var names = Set<Text>(), first_seen = Map<(Text, Text, Int), Int>()
-  for index, example in examples {
-    for (name, letter) in example.copies {
-      first = first_seen.get_or_insert((example.draft_id, name, letter), index)
-      if examples[first].values.get(name) != example.values.get(name) { names.add(name) }
+  uses = examples.flat_map(example => example.copies.map(((name, letter)) => Use {
+    draft_id: example.draft_id,
+    letter,
+    name,
+    value: example.values.get(name),
+  }))
+
+  names_that_differ(uses)
+}
+
+data Use { draft_id: Text, letter: Int, name: Text, value: Text? }
+
+fn names_that_differ(uses: [Use]) -> Set<Text> {
+  claim every name: Text {
+    result.has(name) == any a in uses {
+      any b in uses {
+        a.name == name
+          and b.name == name
+          and a.draft_id == b.draft_id
+          and a.letter == b.letter
+          and a.value != b.value
+      }
     }
   }
 
-  names
+  var latest = Map<(Text, Int, Text), Use>()
+  for at, use in uses {
+    invariant every key, kept in latest {
+      uses.has(kept) and key == (kept.draft_id, kept.letter, kept.name)
+    }
+
+    invariant every done in uses[..at] { latest.has((done.draft_id, done.letter, done.name)) }
+
+    latest[(use.draft_id, use.letter, use.name)] = use
+  }
+
+  Set.of(
+    uses
+      .filter(it => it.value != latest[(it.draft_id, it.letter, it.name)].value)
+      .map(it => it.name)
+  )
 }
 
 pub fn Proposal.checked(parts: List<Part>, examples: List<Example>) -> Proposal? {

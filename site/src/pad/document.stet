@@ -2,9 +2,12 @@
 import json { Json }
 import ../span { Span }
 import ./joining
+import ./links { is_arrival }
 import ./old_drafts { DocumentV1 }
-import ./pieces { BlankCopy, Field, Piece, bytes_of, have_fields, passage_end, splice, text_of }
-import ./places { Place, edited, places_of, relinked }
+import ./pieces {
+  BlankCopy, Field, Piece, bytes_of, have_fields, keeps_text, passage_end, splice, text_of,
+}
+import ./places { Place, edited, places_of }
 
 pub type Document { pub readonly pieces: List<Piece> = [], pub readonly fields: List<Field> = [] }
   // A blank without a field would be linked to the next field that's added.
@@ -37,8 +40,18 @@ pub fn Document.span_of(self, index: Int) -> Span {
 
 // The span of each piece, found in one pass.
 pub fn Document.spans(self) -> List<Span> {
+  claim result.size == @pieces.size
+  claim every index, span in result {
+    span.from == @start_of(index) and span.to == @start_of(index + 1)
+  }
+
   var spans = List<Span>(), from: Size = 0
-  for piece in @pieces {
+  for index, piece in @pieces {
+    invariant from == @start_of(index) and spans.size == index
+    invariant every done, span in spans {
+      span.from == @start_of(done) and span.to == @start_of(done + 1)
+    }
+
     to = from + piece.text(@fields).size
     spans.push(Span { from, to })
     from = to
@@ -57,16 +70,6 @@ pub proof fn linked_blanks_match(document: Document, first: Int, second: Int, fi
     text.bytes[a.from..a.to] == text.bytes[b.from..b.to]
       and text.bytes[a.from..a.to] == document.pieces[first].text(document.fields).bytes
   }
-}
-
-pub proof fn text_has_piece(document: Document, index: Int) {
-  require 0 <= index < document.pieces.size
-
-  spec own = document.pieces[index].text(document.fields)
-  claim bytes_of(document.pieces, document.fields).contains(own)
-
-  prove document.pieces
-    == document.pieces[..index] + [document.pieces[index]] + document.pieces[index + 1..]
 }
 
 // The field that a piece shows, if it's a blank.
@@ -115,26 +118,59 @@ pub fn Document.overwrite(edit self, span: Span, typed: Str) {
 
 // Puts in a passage, whose blanks join those of its letter. Returns the passage's number.
 pub fn Document.insert(edit self, span: Span, passage: Document) -> Int {
-  first = @fields.size
-  partners = joining.partners(self, span, passage)
-  arrived = passage.pieces.map(piece => match piece {
-    :blank(own) => Piece.blank(BlankCopy {
-      field: partners[own.field] else (first + own.field),
-      passage: first,
-      arrived_filled: partners[own.field] is some(joined) and @fields[joined].has_text(),
-    })
-    else => piece
-  })
+  claim result == (old @fields).size
+  claim keeps_text(old @fields, @fields)
+  claim if span.to <= (old self).text().size { is_inserted(old self, span, passage, self) }
 
-  for own, partner in partners {
-    edit joined = @fields[partner else continue]
-    for option in passage.fields[own].options { joined.options.push_unique(option) }
+  spec before = self
+  first = @fields.size
+  arrived = joining.arrival(self, span, passage)
+  for index, piece in arrived {
+    invariant @fields.size == first and keeps_text(before.fields, @fields)
+
+    if piece.field() is some(joined) and joined < first and passage.field_at(index) is some(own) {
+      for option in own.options {
+        invariant @fields.size == first and keeps_text(before.fields, @fields)
+
+        @fields[joined].options.push_unique(option)
+      }
+    }
   }
 
   // The field of a blank that has joined is left unused, like one whose copies have been erased.
   @fields.extend(passage.fields)
+  proof places.reads_the_same(@pieces, before.fields, @fields, 0)
+  proof places.places_join(arrived, [passage_end], @fields, span.from)
+  spec added = arrived
   @pieces = splice(@pieces, @fields, span, arrived + [passage_end])
+  prove if span.to <= bytes_of(before.pieces, before.fields).size {
+    has_arrived(before, span, added, self)
+  }
+
   first
+}
+
+// The passage has taken the span's place, with just the links that links.stet gives it.
+pub spec fn is_inserted(before: Document, span: Span, passage: Document, after: Document) -> Bool {
+  keeps_text(before.fields, after.fields)
+    and after.fields[before.fields.size..] == passage.fields
+    and any arrived: List<Piece> {
+      is_arrival(before, span, passage, arrived) and has_arrived(before, span, arrived, after)
+    }
+}
+
+// Each copy that's left of the old ones shows the field that it did, so none are newly linked.
+spec fn has_arrived(before: Document, span: Span, arrived: [Piece], after: Document) -> Bool {
+  (was, added) = (bytes_of(before.pieces, before.fields), bytes_of(arrived, after.fields))
+  span.to <= was.size
+    and bytes_of(after.pieces, after.fields) == was[..span.from] + added + was[span.to..]
+    and after.places() == edited(
+      before.places(),
+      span.from,
+      span.to,
+      added.size,
+      places_of(arrived, after.fields, span.from),
+    )
 }
 
 // Whether a piece is a blank that has copies in another passage.
@@ -147,13 +183,39 @@ pub fn Document.is_shared(self, index: Int) -> Bool {
 // Gives a blank's copies in one passage a field of their own.
 pub fn Document.separate(edit self, index: Int) {
   require 0 <= index < @pieces.size
+  claim is_separated(old self, index, self)
 
   :blank(shared) = copy @pieces[index] else panic("only a blank can be separated")
-  own = Piece.blank(BlankCopy { field: @fields.size, passage: shared.passage })
+  own = Piece.blank(BlankCopy {
+    field: @fields.size,
+    passage: shared.passage,
+    arrived_filled: false,
+  })
+
   @fields.push(copy @fields[shared.field])
-  @pieces = @pieces.map(
-    it => if it.field() == shared.field and it.passage() == shared.passage { own } else { it }
-  )
+  @pieces = @pieces.map(piece => {
+    if piece.field() == shared.field and piece.passage() == shared.passage { own } else { piece }
+  })
+}
+
+pub spec fn is_separated(before: Document, index: Int, after: Document) -> Bool {
+  0 <= index < before.pieces.size
+    and after.pieces.size == before.pieces.size
+    // Every piece keeps its text and its passage, and every blank its name and its options.
+    and (every i, piece in before.pieces {
+      after.pieces[i].text(after.fields) == piece.text(before.fields)
+        and after.field_at(i) == before.field_at(i)
+        and after.pieces[i].passage() == piece.passage()
+    })
+    // No link is made, and the only ones that go are that blank's, out of that passage.
+    and (every i, a in before.pieces {
+      every j, b in before.pieces {
+        passage = before.pieces[index].passage()
+        is_cut = a.is_linked_to(before.pieces[index])
+          and (a.passage() == passage) != (b.passage() == passage)
+        after.pieces[i].is_linked_to(after.pieces[j]) == (a.is_linked_to(b) and not is_cut)
+      }
+    })
 }
 
 // Tab stops at a blank's first copy in each passage, unless there's nothing to fill in.
@@ -162,6 +224,11 @@ pub fn Document.stops(self) -> List<Int> {
 
   var stops = List<Int>(), seen = Set<(Size, Int)>()
   for index, piece in @pieces {
+    invariant stops == range_list(0, index).filter(done => @is_stop(done))
+    invariant every pair: (Size, Int) {
+      seen.has(pair) == @pieces[..index].any(it => it.field() == pair.0 and it.passage() == pair.1)
+    }
+
     if piece is :blank(blank)
         and seen.add((blank.field, blank.passage))
         and not @fields[blank.field].is_date
@@ -198,14 +265,28 @@ pub fn Document.has_blanks(self) -> Bool {
 
 // The names of the blanks that a passage got filled from its letter.
 pub fn Document.filled_on_arrival(self, passage: Int) -> List<Text> {
-  var labels = Set<Text>()
-  for piece in @pieces {
+  claim @are_arrivals_named(passage, result)
+
+  labels = @pieces.filter_map(piece => {
     if piece is :blank(blank) and blank.passage == passage and blank.arrived_filled {
-      labels.add(@fields[blank.field].label)
+      some(@fields[blank.field].label)
+    } else {
+      none
+    }
+  })
+
+  Set.of(labels).keys()
+}
+
+pub spec fn Document.are_arrivals_named(self, passage: Int, names: [Text]) -> Bool {
+  every label: Text {
+    names.has(label) == any piece in @pieces {
+      piece is :blank(blank)
+        and blank.passage == passage
+        and blank.arrived_filled
+        and @fields[blank.field].label == label
     }
   }
-
-  labels.keys()
 }
 
 // How many places show this blank, counting itself.
@@ -241,7 +322,7 @@ pub spec fn Document.are_cuts_named(self, span: Span, names: [Text]) -> Bool {
   }
 }
 
-proof fn starts_are_in_order(document: Document) {
+pub proof fn starts_are_in_order(document: Document) {
   claim every later in 0..=document.pieces.size {
     every earlier in 0..=later { document.start_of(earlier) <= document.start_of(later) }
   }

@@ -6,6 +6,11 @@ pub fn dividers(text: [u8]) -> List<Int> {
 
   var found = List<Int>(), line = 0, is_all_hyphens = true
   for at, byte in text {
+    invariant 0 <= line <= at and (line == 0 or text[line - 1] == '\n')
+    invariant every i in line..at { text[i] != '\n' }
+    invariant is_all_hyphens == every i in line..at { text[i] == '-' }
+    invariant every end: Int { found.has(end) == (end < at and ends_divider(text, end)) }
+
     if byte == '\n' {
       if is_all_hyphens and at - line >= 3 { found.push(at) }
       (line, is_all_hyphens) = (at + 1, true)
@@ -24,4 +29,26 @@ pub spec fn ends_divider(text: [u8], at: Int) -> Bool {
 }
 
 // Which letter an offset is in, counting from 0. A dividing line goes with the letter above it.
-pub fn letter_at(dividers: [Int], offset: Int) -> Int { dividers.count(at => at < offset) }
+pub fn letter_at(dividers: [Int], offset: Int) -> Size { dividers.count(at => at < offset) }
+
+pub spec fn is_one_letter(text: [u8], a: Int, b: Int) -> Bool {
+  opaque
+
+  every at in min(a, b)..max(a, b) { not ends_divider(text, at) }
+}
+
+pub proof fn same_letter(text: [u8], lines: [Int], a: Int, b: Int) {
+  require every at: Int { lines.has(at) == ends_divider(text, at) }
+  claim is_one_letter(text, a, b) == (lines.count(at => at < a) == lines.count(at => at < b))
+
+  if a <= b { counts_tell_letters(lines, a, b) } else { counts_tell_letters(lines, b, a) }
+}
+
+proof fn counts_tell_letters(lines: [Int], a: Int, b: Int) {
+  require a <= b
+  claim lines.count(at => at < a) <= lines.count(at => at < b)
+  claim (lines.count(at => at < a) == lines.count(at => at < b))
+    == every at in lines { not (a <= at < b) }
+
+  if lines.size > 0 { counts_tell_letters(lines[..lines.size - 1], a, b) }
+}

@@ -2,9 +2,9 @@
 import ../snippets/library { Library }
 import ../span { Span }
 import ./change { Change }
-import ./document { Document }
-import ./pieces { Field, bytes_of }
-import ./places { edited, places_of, relinked }
+import ./document { Document, is_inserted, is_separated }
+import ./pieces { Field, bytes_of, keeps_text }
+import ./places { edited }
 import ./trigger { Trigger }
 
 pub data Pad {
@@ -403,6 +403,14 @@ pub fn Pad.can_separate(self) -> Bool { @active is some(index) and @document.is_
 
 // Unlinks the active blank from the other passages, and selects it. Returns false if it's in none.
 pub fn Pad.separate(edit self) -> Bool {
+  claim result == (old self).can_separate()
+  claim result or identical(self, old self)
+  claim if result and old @active is some(index) {
+    is_separated(old @document, index, @document)
+      and @active == index
+      and @selection == @document.span_of(index)
+  }
+
   index = @active else return false
   if not @document.is_shared(index) { return false }
   @document.separate(index)
@@ -463,13 +471,16 @@ pub fn Pad.trigger(self, library: Library) -> Trigger? {
 // it off goes too, since the caret is about to leave that behind. Returns the names of the blanks
 // that arrived filled, which the person has to be told.
 pub fn Pad.expand(edit self, abbreviation: Span, passage: Document) -> List<Text> {
-  spec before = (old @document).text()
+  spec before = old @document
   spec caret = old @selection.to
-  claim if abbreviation.to <= caret and before.slice(abbreviation.to, caret) is some(key) {
-    start = before.bytes[..abbreviation.from] + passage.text().bytes
-    @document.text().bytes == start + before.bytes[abbreviation.to..]
-      or (key.is_blank() and @document.text().bytes == start + before.bytes[caret..])
+  claim if abbreviation.to <= caret and before.text().slice(abbreviation.to, caret) is some(key) {
+    is_inserted(before, abbreviation, passage, @document)
+      or (key.is_blank()
+        and @active is not none
+        and is_inserted(before, Span { ..abbreviation, to: caret }, passage, @document))
   }
+
+  claim @document.are_arrivals_named(before.fields.size, result)
 
   // Whether it has a stop depends on what it joins, so it's tried without the key first.
   if not passage.stops().is_empty()
@@ -489,6 +500,10 @@ pub fn Pad.expand(edit self, abbreviation: Span, passage: Document) -> List<Text
 // the blank's own passage. Returns what it unlinked, as `apply` does, and what arrived filled.
 pub fn Pad.insert(edit self, passage: Document) -> (List<Text>, List<Text>) {
   claim if old @active is none { (old @document).are_cuts_named(old @selection, result.0) }
+  claim if old @selection.to <= (old @document).text().size {
+    keeps_text((old @document).fields, @document.fields)
+      and @document.are_arrivals_named((old @document).fields.size, result.1)
+  }
 
   if @active is some(index) {
     @rest_at(@document.span_of(@document.last_of_passage(index)).to)
@@ -501,10 +516,20 @@ pub fn Pad.insert(edit self, passage: Document) -> (List<Text>, List<Text>) {
     _ = @overwrite(Change { span: @selection, typed: gap })
   }
 
+  prove if old @selection.to <= (old @document).text().size {
+    @document.fields == old @document.fields
+  }
+
   (unlinked, @put(@selection, passage))
 }
 
 fn Pad.put(edit self, span: Span, passage: Document) -> List<Text> {
+  claim keeps_text((old @document).fields, @document.fields)
+  claim @document.are_arrivals_named((old @document).fields.size, result)
+  claim if span.to <= (old @document).text().size {
+    is_inserted(old @document, span, passage, @document)
+  }
+
   after_caret = @document.text().size - @selection.to
   number = @document.insert(span, passage)
   match @document.stops().first_where(stop => @document.pieces[stop].passage() == number) {

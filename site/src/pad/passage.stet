@@ -18,6 +18,12 @@ pub fn expand(parts: [Part], library: Library, show_date: fn(DateRule) -> Text) 
 pub spec fn is_passage_of(passage: Document, parts: [Part]) -> Bool {
   passage.pieces.size == parts.size
     and (every i, part in parts { stands_for(passage.pieces[i], passage.fields, part) })
+    // A blank is the passage's own just when any of its copies is marked.
+    and (every i, part in parts {
+      if part is :blank(blank) {
+        passage.field_at(i)?.is_own == is_marked(parts, blank.link_key())
+      }
+    })
     and every i, first in parts {
       every j, second in parts {
         if first is :blank(a) and second is :blank(b) {
@@ -26,6 +32,12 @@ pub spec fn is_passage_of(passage: Document, parts: [Part]) -> Bool {
         }
       }
     }
+}
+
+spec fn is_marked(parts: [Part], name: Text) -> Bool {
+  any part in parts {
+    part is :blank(blank) and blank.link_key() == name and blank.is_own()
+  }
 }
 
 spec fn stands_for(piece: Piece, fields: [Field], part: Part) -> Bool {
@@ -47,6 +59,10 @@ fn link(parts: [Part], show_date: fn(DateRule) -> Text) -> Document {
   for done, part in parts {
     invariant pieces.size == done
     invariant every key, field in fields { field.is_date == (key is :date(_)) }
+    invariant every key, field in fields {
+      if key is :blank(name) { field.is_own == is_marked(parts[..done], name) }
+    }
+
     invariant every i in 0..done { stands_for(pieces[i], fields.values(), parts[i]) }
     invariant every i in 0..done {
       if parts[i] is :blank(blank) {

@@ -2,7 +2,7 @@
 // blanks are linked by showing the same one.
 import json { Json }
 import ../span { Span }
-import ./places { edited, places_after, places_before, places_from, places_of }
+import ./places { edited, is_split, places_from, places_of }
 
 // Wording that came from a snippet is told apart from what was typed, so that it isn't proposed
 // again.
@@ -12,7 +12,7 @@ Piece is Json
 // One of the places that show a field.
 pub data BlankCopy {
   field: Size,
-  passage: Int = 0,  // The copies from one expansion share this number.
+  passage: Int = 0,              // The copies from one expansion share this number.
   arrived_filled: Bool = false,  // It joined a blank that had text, so Tab needn't stop for it.
 }
 
@@ -57,6 +57,14 @@ pub fn Piece.is_linked_to(self, other: Piece) -> Bool {
 
 pub fn have_fields(pieces: [Piece], fields: [Field]) -> Bool {
   pieces.all(piece => if piece is :blank(blank) { blank.field < fields.size } else { true })
+}
+
+// Each field is still there, and has at most gained options.
+pub spec fn keeps_text(before: [Field], after: [Field]) -> Bool {
+  before.size <= after.size and every number, was in before {
+    now = after[number]
+    now == (Field { ..was, options: now.options }) and now.options.starts_with(was.options)
+  }
 }
 
 pub spec fn bytes_of(pieces: [Piece], fields: [Field]) -> [u8] {
@@ -117,41 +125,30 @@ fn split(
 ) -> (List<Piece>, List<Piece>) {
   claim bytes_of(result.0, fields) + bytes_of(result.1, fields) == bytes_of(pieces, fields)
   claim bytes_of(result.0, fields).size == min(at, bytes_of(pieces, fields).size)
-  spec all = places_of(pieces, fields, 0)
-  claim if empty_go_first { places_of(result.0, fields, 0) == places_before(all, at) }
-  claim if empty_go_first { places_of(result.1, fields, at) == places_after(all, at, at) }
-  claim if not empty_go_first { places_of(result.1, fields, at) == places_from(all, at) }
+  claim is_split(pieces, fields, at, empty_go_first, result.0, result.1)
   claim if have_fields(pieces, fields) {
     have_fields(result.0, fields) and have_fields(result.1, fields)
   }
 
   var left: Int = at
   for i, piece in pieces {
-    spec passed = places_of(pieces[..i], fields, 0)
-
-    invariant all == passed + places_of(pieces[i..], fields, at - left)
-    invariant empty_go_first or places_from(passed, at) == []
     invariant left >= 0 and left + bytes_of(pieces[..i], fields).size == at
+    invariant empty_go_first or places_from(places_of(pieces[..i], fields, 0), at) == []
 
     text = piece.text(fields)
+    if left == 0 and not (empty_go_first and text.is_empty()) {
+      proof places.split_between(pieces, fields, at, empty_go_first, i)
+      return (pieces[..i], pieces[i..])
+    }
+
+    if left < text.size {
+      (head, tail) = (piece.cut_to(text[..left]), piece.cut_to(text[left..]))
+      proof places.split_within(pieces, fields, at, empty_go_first, i, head, tail)
+      return (pieces[..i] + [head], [tail] + pieces[i + 1..])
+    }
+
     proof places.places_join(pieces[..i], [piece], fields, 0)
     prove pieces[..i + 1] == pieces[..i] + [piece]
-    prove pieces[i..][1..] == pieces[i + 1..]
-    prove places_before(passed, at) == passed and places_after(passed, at, at) == []
-    spec later = places_of(pieces[i + 1..], fields, at - left + text.size)
-    prove if left < text.size {
-      places_before(later, at) == [] and places_after(later, at, at) == later
-    }
-
-    prove if left <= text.size { places_from(later, at) == later }
-    if left == 0 and not (empty_go_first and text.is_empty()) { return (pieces[..i], pieces[i..]) }
-    if left < text.size {
-      return (
-        pieces[..i] + [piece.cut_to(text[..left])],
-        [piece.cut_to(text[left..])] + pieces[i + 1..],
-      )
-    }
-
     left -= text.size
   }
 

@@ -1,5 +1,5 @@
 // Where each blank is in a draft's text. Claims use this to say what an edit does to the links.
-import ./pieces { Field, Piece, bytes_of, have_fields }
+import ./pieces { Field, Piece, bytes_of, have_fields, keeps_text }
 
 // A stretch of the text, in bytes, and the field that it shows.
 pub spec data Place { field: Int, from: Int, to: Int }
@@ -17,7 +17,11 @@ pub spec fn places_of(pieces: [Piece], fields: [Field], start: Int) -> [Place] {
   first = pieces.first() else return []
   end = start + first.text(fields).size
   rest = places_of(pieces[1..], fields, end)
-  if first.field() is some(field) { [Place { field, from: start, to: end }] + rest } else { rest }
+  if first is :blank(blank) {
+    [Place { field: blank.field, from: start, to: end }] + rest
+  } else {
+    rest
+  }
 }
 
 // What an edit of `from..to` should leave, if it puts in `size` bytes that have the blanks `added`.
@@ -28,10 +32,6 @@ pub spec fn edited(places: [Place], from: Int, to: Int, size: Int, added: [Place
 
 pub spec fn moved(places: [Place], by: Int) -> [Place] {
   places.map(place => Place { ..place, from: place.from + by, to: place.to + by })
-}
-
-pub spec fn relinked(places: [Place], by: Int) -> [Place] {
-  places.map(place => Place { ..place, field: place.field + by })
 }
 
 // The blanks that come before an edit that begins at `from`. An empty one that's right there does.
@@ -56,6 +56,106 @@ pub proof fn places_join(a: [Piece], b: [Piece], fields: [Field], start: Int) {
   if a.size > 0 {
     places_join(a[1..], b, fields, start + a[0].text(fields).size)
   }
+}
+
+// A cut at an offset leaves each blank on its own side, and loses one that it goes through.
+pub spec fn is_split(
+  pieces: [Piece],
+  fields: [Field],
+  at: Int,
+  empty_go_first: Bool,
+  head: [Piece],
+  tail: [Piece],
+) -> Bool {
+  all = places_of(pieces, fields, 0)
+  if empty_go_first {
+    places_of(head, fields, 0) == places_before(all, at)
+      and places_of(tail, fields, at) == places_after(all, at, at)
+  } else {
+    places_of(tail, fields, at) == places_from(all, at)
+  }
+}
+
+pub proof fn split_between(
+  pieces: [Piece],
+  fields: [Field],
+  at: Int,
+  empty_go_first: Bool,
+  i: Int,
+) {
+  require 0 <= i < pieces.size and bytes_of(pieces[..i], fields).size == at
+  require if empty_go_first {
+    pieces[i].text(fields).size > 0
+  } else {
+    places_from(places_of(pieces[..i], fields, 0), at) == []
+  }
+
+  claim is_split(pieces, fields, at, empty_go_first, pieces[..i], pieces[i..])
+
+  spec passed = places_of(pieces[..i], fields, 0)
+  spec rest = places_of(pieces[i..], fields, at)
+  places_join(pieces[..i], pieces[i..], fields, 0)
+  prove pieces == pieces[..i] + pieces[i..]
+  prove places_before(passed, at) == passed and places_after(passed, at, at) == []
+  prove places_from(rest, at) == rest
+  prove if empty_go_first {
+    every place in rest { place.to > at }
+  }
+
+  prove if empty_go_first {
+    places_before(rest, at) == [] and places_after(rest, at, at) == rest
+  }
+}
+
+pub proof fn split_within(
+  pieces: [Piece],
+  fields: [Field],
+  at: Int,
+  empty_go_first: Bool,
+  i: Int,
+  head: Piece,
+  tail: Piece,
+) {
+  require 0 <= i < pieces.size and head is not :blank(_) and tail is not :blank(_)
+
+  spec start = bytes_of(pieces[..i], fields).size
+  spec end = start + pieces[i].text(fields).size
+
+  require start < at < end and at + tail.text(fields).size == end
+
+  claim is_split(pieces, fields, at, empty_go_first, pieces[..i] + [head], [tail] + pieces[i + 1..])
+
+  spec passed = places_of(pieces[..i], fields, 0)
+  spec cut = places_of([pieces[i]], fields, start)
+  spec later = places_of(pieces[i + 1..], fields, end)
+  places_join(pieces[..i], [pieces[i]] + pieces[i + 1..], fields, 0)
+  places_join([pieces[i]], pieces[i + 1..], fields, start)
+  prove pieces == pieces[..i] + ([pieces[i]] + pieces[i + 1..])
+  prove places_of(pieces, fields, 0) == passed + cut + later
+  places_join(pieces[..i], [head], fields, 0)
+  places_join([tail], pieces[i + 1..], fields, at)
+  prove places_of(pieces[..i] + [head], fields, 0) == passed
+  prove places_of([tail] + pieces[i + 1..], fields, at) == later
+  parting(passed, cut, later, at)
+}
+
+proof fn parting(passed: [Place], cut: [Place], later: [Place], at: Int) {
+  require every place in passed { place.from <= place.to < at }
+  require every place in cut { place.from < at < place.to }
+  require every place in later { at < place.from <= place.to }
+  claim places_before(passed + cut + later, at) == passed
+  claim places_after(passed + cut + later, at, at) == later
+  claim places_from(passed + cut + later, at) == later
+
+  prove places_before(passed, at) == passed
+    and places_after(passed, at, at) == []
+    and places_from(passed, at) == []
+  prove places_before(cut, at) == []
+    and places_after(cut, at, at) == []
+    and places_from(cut, at) == []
+  prove places_before(later, at) == []
+    and places_after(later, at, at) == later
+    and places_from(later, at) == later
 }
 
 pub proof fn places_move(pieces: [Piece], fields: [Field], start: Int, by: Int) {
@@ -88,41 +188,13 @@ proof fn from_narrows(places: [Place], from: Int, to: Int) {
   if places.size > 0 { from_narrows(places[..places.size - 1], from, to) }
 }
 
-// Pieces read the same if they and their fields are renumbered together.
-pub proof fn renumbering(
-  pieces: [Piece],
-  fields: [Field],
-  new_pieces: [Piece],
-  new_fields: [Field],
-  by: Size,
-  start: Int,
-) {
-  require have_fields(pieces, fields) and new_pieces.size == pieces.size
-  require every i, piece in pieces {
-    if piece.field() is some(field) {
-      new_pieces[i].field() is some(new) and new == field + by
-    } else {
-      new_pieces[i] == piece
-    }
-  }
-
-  require by + fields.size <= new_fields.size
-  require every i, field in fields {
-    new_fields[by + i].label == field.label and new_fields[by + i].value == field.value
-  }
-
-  claim bytes_of(new_pieces, new_fields) == bytes_of(pieces, fields)
-  claim places_of(new_pieces, new_fields, start) == relinked(places_of(pieces, fields, start), by)
+pub proof fn reads_the_same(pieces: [Piece], fields: [Field], new_fields: [Field], start: Int) {
+  require have_fields(pieces, fields) and keeps_text(fields, new_fields)
+  claim bytes_of(pieces, new_fields) == bytes_of(pieces, fields)
+  claim places_of(pieces, new_fields, start) == places_of(pieces, fields, start)
 
   if pieces.size > 0 {
-    prove new_pieces[0].text(new_fields) == pieces[0].text(fields)
-    renumbering(
-      pieces[1..],
-      fields,
-      new_pieces[1..],
-      new_fields,
-      by,
-      start + pieces[0].text(fields).size,
-    )
+    prove pieces[0].text(new_fields) == pieces[0].text(fields)
+    reads_the_same(pieces[1..], fields, new_fields, start + pieces[0].text(fields).size)
   }
 }

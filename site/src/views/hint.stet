@@ -15,7 +15,8 @@ pub view Hint() {
         if writing.ready is some(found) {
           <strong>{found.snippet.name()}</strong>
           <span><kbd>"Space"</kbd>" or "<kbd>"Tab"</kbd>" expands it"</span>
-        } else if writing.current.active is some(index) and @document.field_at(index) is some(field) {
+        } else if writing.current.active is some(index)
+            and @document.field_at(index) is some(field) {
           links = @document.link_count(index)
           <strong>{field.label}</strong>
           if links > 1 {
