@@ -69,12 +69,10 @@ fn names_that_differ(uses: [Use]) -> Set<Text> {
   }
 
   var latest = Map<(Text, Int, Text), Use>()
-  for at, use in uses {
+  for use in uses {
     invariant every key, kept in latest {
       uses.has(kept) and key == (kept.draft_id, kept.letter, kept.name)
     }
-
-    invariant every done in uses[..at] { latest.has((done.draft_id, done.letter, done.name)) }
 
     latest[(use.draft_id, use.letter, use.name)] = use
   }

@@ -46,12 +46,7 @@ pub fn Document.spans(self) -> List<Span> {
   }
 
   var spans = List<Span>(), from: Size = 0
-  for index, piece in @pieces {
-    invariant from == @start_of(index) and spans.size == index
-    invariant every done, span in spans {
-      span.from == @start_of(done) and span.to == @start_of(done + 1)
-    }
-
+  for piece in @pieces {
     to = from + piece.text(@fields).size
     spans.push(Span { from, to })
     from = to

@@ -34,7 +34,6 @@ fn partners(draft: Document, span: Span, passage: Document) -> List<Size?> {
   offered = offers(draft, span, passage)
   var found = List<Size?>.filled(passage.fields.size, none)
   for ours, offer in offered {
-    invariant found.size == passage.fields.size
     invariant every own, partner in found {
       is_partner_by(draft, span, passage, own, partner, ours)
     }

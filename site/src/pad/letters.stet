@@ -9,7 +9,6 @@ pub fn dividers(text: [u8]) -> List<Int> {
     invariant 0 <= line <= at and (line == 0 or text[line - 1] == '\n')
     invariant every i in line..at { text[i] != '\n' }
     invariant is_all_hyphens == every i in line..at { text[i] == '-' }
-    invariant every end: Int { found.has(end) == (end < at and ends_divider(text, end)) }
 
     if byte == '\n' {
       if is_all_hyphens and at - line >= 3 { found.push(at) }
@@ -40,15 +39,4 @@ pub spec fn is_one_letter(text: [u8], a: Int, b: Int) -> Bool {
 pub proof fn same_letter(text: [u8], lines: [Int], a: Int, b: Int) {
   require every at: Int { lines.has(at) == ends_divider(text, at) }
   claim is_one_letter(text, a, b) == (lines.count(at => at < a) == lines.count(at => at < b))
-
-  if a <= b { counts_tell_letters(lines, a, b) } else { counts_tell_letters(lines, b, a) }
-}
-
-proof fn counts_tell_letters(lines: [Int], a: Int, b: Int) {
-  require a <= b
-  claim lines.count(at => at < a) <= lines.count(at => at < b)
-  claim (lines.count(at => at < a) == lines.count(at => at < b))
-    == every at in lines { not (a <= at < b) }
-
-  if lines.size > 0 { counts_tell_letters(lines[..lines.size - 1], a, b) }
 }

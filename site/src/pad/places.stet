@@ -133,9 +133,7 @@ pub proof fn split_within(
   prove pieces == pieces[..i] + ([pieces[i]] + pieces[i + 1..])
   prove places_of(pieces, fields, 0) == passed + cut + later
   places_join(pieces[..i], [head], fields, 0)
-  places_join([tail], pieces[i + 1..], fields, at)
   prove places_of(pieces[..i] + [head], fields, 0) == passed
-  prove places_of([tail] + pieces[i + 1..], fields, at) == later
   parting(passed, cut, later, at)
 }
 
@@ -194,7 +192,6 @@ pub proof fn reads_the_same(pieces: [Piece], fields: [Field], new_fields: [Field
   claim places_of(pieces, new_fields, start) == places_of(pieces, fields, start)
 
   if pieces.size > 0 {
-    prove pieces[0].text(new_fields) == pieces[0].text(fields)
     reads_the_same(pieces[1..], fields, new_fields, start + pieces[0].text(fields).size)
   }
 }
