@@ -128,9 +128,17 @@ test "however a selection is replaced, the page names just the linked blanks tha
     (8, 4, ["Name", "Day"]),
     (8, 9, ["Day"]),  // Part of each of its copies.
   ]
+
+  // The snippet's Name joins the copy that's left.
+  joined: List<Text> = if replacement == :snippet {
+    ["Name was filled in from this letter."]
+  } else {
+    []
+  }
+
   for (back, count, named) in cases {
     replace_stretch(tab, back, count, replacement)
-    expect notices(tab) == named.map(it => "A copy of {it} is no longer linked.")
+    expect notices(tab) == named.map(it => "A copy of {it} is no longer linked.") + joined
     tab.press("ctrl+z")
     expect tab.value("Draft") == "Ann, now, Ann, now, Ely."
     wait(10s)
