@@ -39,4 +39,16 @@ pub spec fn is_one_letter(text: [u8], a: Int, b: Int) -> Bool {
 pub proof fn same_letter(text: [u8], lines: [Int], a: Int, b: Int) {
   require every at: Int { lines.has(at) == ends_divider(text, at) }
   claim is_one_letter(text, a, b) == (lines.count(at => at < a) == lines.count(at => at < b))
+
+  if a <= b { counts_tell_letters(lines, a, b) } else { counts_tell_letters(lines, b, a) }
+}
+
+// Two offsets have as many lines above them just when no line is between them.
+proof fn counts_tell_letters(lines: [Int], a: Int, b: Int) {
+  require a <= b
+  claim lines.count(at => at < a) <= lines.count(at => at < b)
+  claim (lines.count(at => at < a) == lines.count(at => at < b))
+    == every at in lines { not (a <= at < b) }
+
+  if lines.size > 0 { counts_tell_letters(lines[..lines.size - 1], a, b) }
 }
