@@ -3,10 +3,15 @@ import unicode
 import ../snippets/library { Library }
 import ../snippets/snippet { Snippet }
 import ../span { Span }
+import ./capitals { capitalized }
 
 part proofs/trigger
 
-pub data Trigger { span: Span, snippet: Snippet }
+pub data Trigger {
+  span: Span,
+  snippet: Snippet,
+  adds_capital: Bool,  // It was typed with a capital that the snippet's abbreviation doesn't have.
+}
 
 // The abbreviation that has just been typed before the caret, if there is one.
 pub fn find(text: Str, caret: Size, library: Library) -> Trigger? {
@@ -14,10 +19,15 @@ pub fn find(text: Str, caret: Size, library: Library) -> Trigger? {
 
   // The bytes that get replaced spell an abbreviation from the library, and aren't in a longer
   // word.
-  claim if result is some(Trigger { span, snippet }) {
+  claim if result is some(Trigger { span, snippet, adds_capital }) {
     span.to <= caret
       and library.snippets.has(snippet)
-      and text.slice(span.from, span.to) == snippet.abbreviation
+      and text.slice(span.from, span.to) is some(word)
+      and (if adds_capital {
+        is_capital_form(word, snippet.abbreviation)
+      } else {
+        word == snippet.abbreviation
+      })
       and stands_alone(
         text.char_list(),
         text[..span.from].char_count(),
@@ -47,7 +57,21 @@ pub fn find(text: Str, caret: Size, library: Library) -> Trigger? {
   (from, to) = try word_before(text.char_list(), text[..caret].char_count())
   span = Span { from: text.first_chars(from).size, to: text.first_chars(to).size }
   proof counts_keep_order(text, caret, span.to)
-  Trigger { span, snippet: try library.find(text[span.from..span.to]) }
+  word = text[span.from..span.to]
+  if library.find(word) is some(snippet) { return Trigger { span, snippet, adds_capital: false } }
+  Trigger { span, snippet: try find_by_capital(word, library), adds_capital: true }
+}
+
+// Two small letters can share a capital, as i and ı do, and then the usual one wins.
+fn find_by_capital(word: Str, library: Library) -> Snippet? {
+  library.snippets.filter(it => is_capital_form(word, it.abbreviation)).min_by(it => {
+    (unicode.lower_simple(it.abbreviation) != unicode.lower_simple(word), it.abbreviation[..])
+  })
+}
+
+// One capital by itself is a word, such as "I" or "A".
+fn is_capital_form(word: Str, abbreviation: Str) -> Bool {
+  capitalized(abbreviation) == word and unicode.grapheme_count(abbreviation) >= 2
 }
 
 // Whether `word` ends at the caret, with white space or an end of the text on each side.
