@@ -94,6 +94,13 @@ pub fn Document.fill(edit self, index: Int, value: Str) {
   if @pieces[index].field() is some(field) { @fields[field].value = value }
 }
 
+// Gives one of a passage's pieces other text. It stays a blank, or wording that a snippet wrote.
+pub fn Document.respell(edit self, index: Int, text: Str) {
+  require 0 <= index < @pieces.size
+
+  if @pieces[index] is :blank(_) { @fill(index, text) } else { @pieces[index] = :expanded(text) }
+}
+
 // An ordinary edit, which changes nothing outside its span, even if it cuts into a linked blank.
 pub fn Document.overwrite(edit self, span: Span, typed: Str) {
   spec before = (old self).text().bytes

@@ -1,6 +1,7 @@
 // A draft as it's being edited: where the caret is, which blank it's in, and what the keys do.
 import ../snippets/library { Library }
 import ../span { Span }
+import ./capitals { capitalize }
 import ./change { Change }
 import ./document { Document, is_inserted, is_separated }
 import ./pieces { Field, bytes_of, keeps_text }
@@ -470,7 +471,12 @@ pub fn Pad.trigger(self, library: Library) -> Trigger? {
 // Puts a passage in an abbreviation's place. If it has a stop, the space or the new line that set
 // it off goes too, since the caret is about to leave that behind. Returns the names of the blanks
 // that arrived filled, which the person has to be told.
-pub fn Pad.expand(edit self, abbreviation: Span, passage: Document) -> List<Text> {
+pub fn Pad.expand(
+  edit self,
+  abbreviation: Span,
+  passage: Document,
+  adds_capital: Bool,
+) -> List<Text> {
   spec before = old @document
   spec caret = old @selection.to
   claim if abbreviation.to <= caret and before.text().slice(abbreviation.to, caret) is some(key) {
@@ -486,14 +492,14 @@ pub fn Pad.expand(edit self, abbreviation: Span, passage: Document) -> List<Text
   if not passage.stops().is_empty()
       and @document.text()[abbreviation.to..@selection.to].is_blank() {
     var keyless = copy self
-    filled = keyless.put(Span { ..abbreviation, to: @selection.to }, passage)
+    filled = keyless.put(Span { ..abbreviation, to: @selection.to }, passage, adds_capital)
     if keyless.active is not none {
       self = keyless
       return filled
     }
   }
 
-  @put(abbreviation, passage)
+  @put(abbreviation, passage, adds_capital)
 }
 
 // Puts a passage at the caret, apart from the word before it. If that's in a blank, it goes after
@@ -520,10 +526,10 @@ pub fn Pad.insert(edit self, passage: Document) -> (List<Text>, List<Text>) {
     @document.fields == old @document.fields
   }
 
-  (unlinked, @put(@selection, passage))
+  (unlinked, @put(@selection, passage, adds_capital: false))
 }
 
-fn Pad.put(edit self, span: Span, passage: Document) -> List<Text> {
+fn Pad.put(edit self, span: Span, passage: Document, adds_capital: Bool) -> List<Text> {
   claim keeps_text((old @document).fields, @document.fields)
   claim @document.are_arrivals_named((old @document).fields.size, result)
   claim if span.to <= (old @document).text().size {
@@ -532,6 +538,13 @@ fn Pad.put(edit self, span: Span, passage: Document) -> List<Text> {
 
   after_caret = @document.text().size - @selection.to
   number = @document.insert(span, passage)
+
+  // Which letter comes first depends on what the passage has joined.
+  if adds_capital {
+    end = @document.text().size - after_caret - (@selection.to - span.to)
+    capitalize(edit @document, Span { ..span, to: end }, number)
+  }
+
   match @document.stops().first_where(stop => @document.pieces[stop].passage() == number) {
     some(first) => @enter(first)
     none => @rest_at(@document.text().size - after_caret)

@@ -52,7 +52,7 @@ fn Pad.press(edit self, keys: Str) {
         found = @trigger(snippets())
         @replace_text(@selection, "{key}")
         if key == ' ' and found is some(it) {
-          _ = @expand(it.span, passage_for(it.snippet.abbreviation))
+          _ = @expand(it.span, passage_for(it.snippet.abbreviation), it.adds_capital)
         }
       }
     }

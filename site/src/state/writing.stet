@@ -169,7 +169,8 @@ pub fn insert(snippet: Snippet) {
 
 fn expand(found: Trigger) {
   @steps.record(@current)
-  report_filled(@current.expand(found.span, shelf.passage_for(found.snippet.parts, Clock.now())))
+  passage = shelf.passage_for(found.snippet.parts, Clock.now())
+  report_filled(@current.expand(found.span, passage, found.adds_capital))
 }
 
 // What the letter says may be wrong for the new passage, and Tab won't stop there.

@@ -1,5 +1,5 @@
 // Abbreviations that are typed with a capital.
-import test_tabs { BrowserTab, css }
+import test_tabs { BrowserTab, css, role }
 import ../snippets/starters { starter_library }
 import ../snippets/template { source_of }
 import ./steps { keys, open_empty_draft, saved_text }
@@ -25,6 +25,8 @@ fn after(typed: Str) -> BrowserTab {
         ("Us", "the two of us"),
         ("Hq", "head office"),
         ("i", "in short"),
+        ("wh2", `{When: tomorrow}, yes, {When}.`),
+        ("pl", `{place: here | there} is fine.`),
       ]
     ),
   )
@@ -32,9 +34,12 @@ fn after(typed: Str) -> BrowserTab {
   tab
 }
 
-test "an abbreviation expands when it's typed with a capital" {
-  expect after("Lmk ").value("Draft")
-    == "Please let me know if there’s anything else I can help with. "
+test "an abbreviation expands when it's typed with a capital, and starts with one" {
+  (typed, wanted) = each(
+    ("Pls pls ", "Please call me back. please call me back. "),
+    ("Lmk ", "Please let me know if there’s anything else I can help with. "),
+  )
+  expect after(typed).value("Draft") == wanted
 }
 
 test "the hint offers it, and one Undo takes it back" {
@@ -43,6 +48,57 @@ test "the hint offers it, and one Undo takes it back" {
   keys(tab, " ")
   tab.press("ctrl+z")
   expect tab.value("Draft") == "Pls "
+}
+
+test "Tab and Enter set it off too" {
+  (key, left) = each(("⇥", ""), ("\n", "\n"))
+  expect after("Pls{key}").value("Draft") == "Please call me back.{left}"
+}
+
+test "blanks after the capital are linked as ever" {
+  expect after("Gr ann").value("Draft") == "Dear ann, thanks, ann."
+}
+
+test "the first letter may be included, bracketed or accented, but not after a digit" {
+  expect after("Ps Éta Hrs ").value("Draft")
+    == "(Please call me back.) État du dossier 24 hours at most. "
+}
+
+test "a blank's first value takes the capital, and is selected" {
+  (typed, first) = each(("Wh ", "Tomorrow"), ("wh ", "tomorrow"))
+  tab = after(typed)
+  expect tab.value("Draft") == "{first} suits me."
+  expect tab.texts(css(".paper mark.active")) == [first]
+  keys(tab, "noon")
+  expect tab.value("Draft") == "noon suits me."
+}
+
+test "an unfilled blank keeps its label, and takes what's typed or picked as it is" {
+  tab = after("Who ")
+  expect tab.value("Draft") == "[person] will call."
+  keys(tab, "my boss")
+  expect tab.value("Draft") == "my boss will call."
+  keys(tab, "⇥ Pl ")
+  tab.click(role(:option, "there"))
+  expect tab.value("Draft") == "my boss will call. there is fine."
+}
+
+test "a blank that has another copy gets no capital, and stays linked" {
+  (typed, wanted) = each(
+    ("Wh2 ⇥", "tomorrow, yes, tomorrow."),
+    ("I think wh ⇥ Wh ", "I think tomorrow suits me. tomorrow suits me. "),
+  )
+  tab = after(typed)
+  expect tab.value("Draft") == wanted
+  keys(tab, "⇤noon")
+  expect tab.value("Draft") == wanted.replace("tomorrow", "noon")
+}
+
+test "the saved snippet doesn't change, and picking it is as before" {
+  tab = after("Pls ")
+  tab.reload()
+  tab.click("Insert pls")
+  expect tab.value("Draft") == "Please call me back. please call me back."
 }
 
 test "no other mix of cases expands, and nor does one letter" {
