@@ -5,7 +5,8 @@ import ./joining
 import ./links { is_arrival }
 import ./old_drafts { DocumentV1 }
 import ./pieces {
-  BlankCopy, Field, Piece, bytes_of, have_fields, keeps_text, passage_end, splice, text_of,
+  BlankCopy, Field, Piece, bytes_of, have_fields, keeps_text, one_piece_changes, passage_end,
+  splice, text_of,
 }
 import ./places { Place, edited, places_of }
 
@@ -98,7 +99,21 @@ pub fn Document.fill(edit self, index: Int, value: Str) {
 pub fn Document.respell(edit self, index: Int, text: Str) {
   require 0 <= index < @pieces.size
 
+  spec before = old self
+  spec was = bytes_of(before.pieces, before.fields)
+  spec is_alone = every i, piece in before.pieces {
+    i == index or not piece.is_linked_to(before.pieces[index])
+  }
+
+  claim if is_alone {
+    bytes_of(@pieces, @fields)
+      == was[..before.start_of(index)] + text.bytes + was[before.start_of(index + 1)..]
+  }
+
   if @pieces[index] is :blank(_) { @fill(index, text) } else { @pieces[index] = :expanded(text) }
+  proof if is_alone {
+    one_piece_changes(before.pieces, before.fields, @pieces, @fields, index)
+  }
 }
 
 // An ordinary edit, which changes nothing outside its span, even if it cuts into a linked blank.

@@ -1,7 +1,7 @@
 // A draft as it's being edited: where the caret is, which blank it's in, and what the keys do.
 import ../snippets/library { Library }
 import ../span { Span }
-import ./capitals { capitalize }
+import ./capitals { capitalize, is_capitalized }
 import ./change { Change }
 import ./document { Document, is_inserted, is_separated }
 import ./pieces { Field, bytes_of, keeps_text }
@@ -480,10 +480,10 @@ pub fn Pad.expand(
   spec before = old @document
   spec caret = old @selection.to
   claim if abbreviation.to <= caret and before.text().slice(abbreviation.to, caret) is some(key) {
-    is_inserted(before, abbreviation, passage, @document)
+    is_put(before, abbreviation, passage, adds_capital, @document)
       or (key.is_blank()
         and @active is not none
-        and is_inserted(before, Span { ..abbreviation, to: caret }, passage, @document))
+        and is_put(before, Span { ..abbreviation, to: caret }, passage, adds_capital, @document))
   }
 
   claim @document.are_arrivals_named(before.fields.size, result)
@@ -533,7 +533,7 @@ fn Pad.put(edit self, span: Span, passage: Document, adds_capital: Bool) -> List
   claim keeps_text((old @document).fields, @document.fields)
   claim @document.are_arrivals_named((old @document).fields.size, result)
   claim if span.to <= (old @document).text().size {
-    is_inserted(old @document, span, passage, @document)
+    is_put(old @document, span, passage, adds_capital, @document)
   }
 
   after_caret = @document.text().size - @selection.to
@@ -551,4 +551,22 @@ fn Pad.put(edit self, span: Span, passage: Document, adds_capital: Bool) -> List
   }
 
   @document.filled_on_arrival(number)
+}
+
+// With a capital, the draft is as it would have been without, but for the passage's first letter.
+pub spec fn is_put(
+  before: Document,
+  span: Span,
+  passage: Document,
+  adds_capital: Bool,
+  after: Document,
+) -> Bool {
+  if not adds_capital { return is_inserted(before, span, passage, after) }
+  any plain: Document {
+    end = span.to
+      + bytes_of(plain.pieces, plain.fields).size
+      - bytes_of(before.pieces, before.fields).size
+    is_inserted(before, span, passage, plain)
+      and is_capitalized(plain, span.from, end, before.fields.size, after)
+  }
 }

@@ -79,6 +79,42 @@ pub fn text_of(pieces: [Piece], fields: [Field]) -> Text {
   text
 }
 
+// If just one piece shows other text, the rest of the text is as it was.
+pub proof fn one_piece_changes(
+  pieces: [Piece],
+  fields: [Field],
+  new_pieces: [Piece],
+  new_fields: [Field],
+  index: Int,
+) {
+  require 0 <= index < pieces.size and new_pieces.size == pieces.size
+  require every i, piece in pieces {
+    i == index or new_pieces[i].text(new_fields) == piece.text(fields)
+  }
+
+  spec was = bytes_of(pieces, fields)
+  claim bytes_of(new_pieces, new_fields)
+    == was[..bytes_of(pieces[..index], fields).size]
+      + new_pieces[index].text(new_fields).bytes
+      + was[bytes_of(pieces[..index + 1], fields).size..]
+
+  show_the_same(pieces[..index], fields, new_pieces[..index], new_fields)
+  show_the_same(pieces[index + 1..], fields, new_pieces[index + 1..], new_fields)
+  prove new_pieces == new_pieces[..index] + [new_pieces[index]] + new_pieces[index + 1..]
+  prove was == bytes_of(pieces[..index], fields) + bytes_of(pieces[index..], fields)
+  prove was == bytes_of(pieces[..index + 1], fields) + bytes_of(pieces[index + 1..], fields)
+}
+
+proof fn show_the_same(pieces: [Piece], fields: [Field], new_pieces: [Piece], new_fields: [Field]) {
+  require new_pieces.size == pieces.size
+  require every i, piece in pieces { new_pieces[i].text(new_fields) == piece.text(fields) }
+  claim bytes_of(new_pieces, new_fields) == bytes_of(pieces, fields)
+
+  if pieces.size > 0 {
+    show_the_same(pieces[1..], fields, new_pieces[1..], new_fields)
+  }
+}
+
 // Puts `inserted` in the place of a span of the text. A blank that's cut into becomes plain
 // wording.
 pub fn splice(pieces: [Piece], fields: [Field], span: Span, inserted: [Piece]) -> List<Piece> {

@@ -38,7 +38,17 @@ pub fn find(text: Str, caret: Size, library: Library) -> Trigger? {
   // An abbreviation that's typed by itself is always found.
   claim every snippet in library.snippets {
     if is_typed_alone(text, caret, snippet.abbreviation) {
-      result is some(found) and found.snippet == snippet and found.span.to == caret
+      result is some(found)
+        and found.snippet == snippet
+        and found.span.to == caret
+        and not found.adds_capital
+    }
+  }
+
+  // A capital is never added where the word is an abbreviation as it stands.
+  claim if result is some(found) and found.adds_capital {
+    every snippet in library.snippets {
+      text.slice(found.span.from, found.span.to) != snippet.abbreviation
     }
   }
 
@@ -64,6 +74,11 @@ pub fn find(text: Str, caret: Size, library: Library) -> Trigger? {
 
 // Two small letters can share a capital, as i and ı do, and then the usual one wins.
 fn find_by_capital(word: Str, library: Library) -> Snippet? {
+  claim (result is none) == not library.snippets.any(it => is_capital_form(word, it.abbreviation))
+  claim if result is some(found) {
+    library.snippets.has(found) and is_capital_form(word, found.abbreviation)
+  }
+
   library.snippets.filter(it => is_capital_form(word, it.abbreviation)).min_by(it => {
     (unicode.lower_simple(it.abbreviation) != unicode.lower_simple(word), it.abbreviation[..])
   })

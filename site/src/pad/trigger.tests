@@ -75,6 +75,16 @@ test "a first small letter may be typed as a capital, with the rest unchanged" {
   expect set_off_by(word, [name]) == (name, true)
 }
 
+test "so may every small letter that has a one-letter capital" {
+  for code in 0..0x20000 {
+    letter = Char.of(u32(code)) else continue
+    if not unicode.is_letter(letter) or not unicode.is_lower(letter) { continue }
+    capital = unicode.title_char(letter)
+    if capital == letter { continue }
+    expect set_off_by("{capital}x", ["{letter}x"]) == ("{letter}x", true)
+  }
+}
+
 test "no other mix of cases is found, and nor is one letter" {
   (word, name) = each(
     ("PLS", "pls"),
