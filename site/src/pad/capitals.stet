@@ -102,8 +102,6 @@ fn opening(text: Str) -> (Size, Char)? {
   count = try chars.find_where(c => not is_lead_in(c))
   at = text.first_chars(count).size
   proof utf8_chars_cut(text, at)
-  prove chars == text[..at].char_list() + text[at..].char_list()
-  prove text[..at].char_list().size == count
   (at, chars[count])
 }
 

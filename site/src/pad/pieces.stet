@@ -101,8 +101,6 @@ pub proof fn one_piece_changes(
   show_the_same(pieces[..index], fields, new_pieces[..index], new_fields)
   show_the_same(pieces[index + 1..], fields, new_pieces[index + 1..], new_fields)
   prove new_pieces == new_pieces[..index] + [new_pieces[index]] + new_pieces[index + 1..]
-  prove was == bytes_of(pieces[..index], fields) + bytes_of(pieces[index..], fields)
-  prove was == bytes_of(pieces[..index + 1], fields) + bytes_of(pieces[index + 1..], fields)
 }
 
 proof fn show_the_same(pieces: [Piece], fields: [Field], new_pieces: [Piece], new_fields: [Field]) {
