@@ -41,4 +41,75 @@ test "Undo stops at the editor's first step, and the pad keeps its own" {
   expect tab.value("Draft") == "Thanks for your order. We will ship it on "
 }
 
+table Control  | label: Str {
+  abbreviation | "Abbreviation"
+  title        | "Title"
+  text         | "Text"
+  button       | "Cancel"
+}
+
+type Step = word(Control) | paste(Control) | own_blank | date | undo(Control) | redo(Control, Bool)
+type Steps = List<Step> where it.size <= 10
+
+test "whatever is done in the editor, its fields go back and forth, and the draft stays" (
+  steps: Steps,
+) {
+  set_time_limit(120s)
+  tab = open_empty_draft()
+  keys(tab, "a b c d")
+  tab.press("ctrl+z")  // The pad now has something to undo, and something to redo.
+  tab.press("ctrl+a")
+  tab.click("Make a snippet")
+
+  var versions = [fields(tab)].list(), at = 0
+  for step in steps + [Step.undo(:text)] {
+    match step {
+      :word(:button) | :paste(:button) => continue
+      :word(control) => {
+        tab.focus(control.label)
+        keys(tab, "xy ")
+      }
+      :paste(control) => tab.paste(control.label, "é{versions.size}")
+      :own_blank => tab.click("Own blank")
+      :date => {
+        tab.click("Date")
+        tab.click("Today")
+      }
+      :undo(control) => tab.press_in(control.label, "ctrl+z")
+      :redo(control, with_y) =>
+        tab.press_in(control.label, if with_y { "ctrl+y" } else { "ctrl+shift+z" })
+    }
+
+    match step {
+      :undo(_) => at = max(at - 1, 0)
+      :redo(_, _) => at = min(at + 1, versions.size - 1)
+      else => {
+        at += 1
+        versions = versions[..at] + [fields(tab)]
+      }
+    }
+
+    expect draft(tab) == "a b c "
+    expect fields(tab) == versions[at]
+  }
+}
+
+test "nor does the draft change under the question that the editor asks" {
+  tab = open_empty_draft()
+  keys(tab, "a b c d")
+  tab.press("ctrl+z")
+  tab.press("ctrl+a")
+  tab.click("Make a snippet")
+  tab.click("Own blank")
+  tab.click("Cancel")
+  for key in ["ctrl+z", "ctrl+z", "ctrl+shift+z", "ctrl+y", "ctrl+y"] {
+    tab.press(key)
+    expect draft(tab) == "a b c " and tab.is_visible("Keep editing")
+  }
+}
+
+fn fields(tab: BrowserTab) -> (Text, Text, Text) {
+  (tab.value("Abbreviation"), tab.value("Title"), tab.value("Text"))
+}
+
 fn draft(tab: BrowserTab) -> Text { tab.value(css("#pad")) }
