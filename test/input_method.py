@@ -1,5 +1,5 @@
 #!/usr/bin/env python3
-"""Composes words in the built page, through Chromium's own protocol. Page tests can't do that."""
+"""Composes words and uses the Edit menu, through Chromium's own protocol. Page tests can't."""
 import contextlib
 import functools
 import http.server
@@ -59,6 +59,9 @@ class Tab:
         end = len(text)
         self.call("Input.imeSetComposition", text=text, selectionStart=end, selectionEnd=end)
 
+    def edit_menu(self, command):
+        self.call("Input.dispatchKeyEvent", type="rawKeyDown", commands=[command])
+
     def expect_copies(self, text, count):
         self.expect(f"pad.value.split({json.dumps(text)}).length - 1", count)
 
@@ -85,6 +88,26 @@ def check_every_ending(tab):
             step(argument)
         tab.expect_copies("やま", 2)
         tab.expect("document.querySelectorAll('.paper mark').length", 6)
+
+
+def check_editor_undo(tab):
+    """The menu's Undo takes back a composed word at a time, and never reaches the draft."""
+    print("Undo in the snippet editor.", flush=True)
+    tab.click(".drafts > button")
+    tab.expect("pad.value", "")
+    tab.insert("Hello")
+    tab.edit_menu("selectAll")
+    tab.click("[aria-label='Make a snippet']")
+    tab.click("#source")
+    for word in ["やま", "かわ"]:
+        tab.compose(word[0])
+        tab.compose(word)
+        tab.insert(word)
+    tab.expect("source.value", "Helloやまかわ")
+
+    for text in ["Helloやま", "Hello", "Hello"]:
+        tab.edit_menu("undo")
+        tab.expect("[source.value, pad.value]", [text, "Hello"])
 
 
 def main():
@@ -114,6 +137,7 @@ def main():
         tab = Tab(chromium)
         tab.call("Page.navigate", url=f"http://127.0.0.1:{server.server_port}/")
         check_every_ending(tab)
+        check_editor_undo(tab)
 
 
 main()

@@ -6,7 +6,7 @@ import ./state/editing
 import ./state/screens { Screen }
 import ./state/suggestions
 import ./state/writing
-import ./views/editor { SnippetEditor }
+import ./views/editor { SnippetEditor, take_browser_undo }
 import ./views/snippet_list { SnippetsScreen }
 import ./views/suggestion_list { SuggestionsScreen }
 import ./views/write { WriteScreen }
@@ -14,7 +14,7 @@ import ./views/write { WriteScreen }
 const config = site.Config { base: "./", render: :in_browser }
 
 view Page() {
-  <div class="app">
+  <div class="app" on.beforeinput={take_browser_undo(event)}>
     <header class="top">
       <h1>
         <span class="logo" aria-hidden="true">"”"</span><span class="wide-only">"Ditto"</span>

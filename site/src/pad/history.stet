@@ -1,11 +1,8 @@
 // Undo and redo. The browser's own are lost whenever the page changes a textarea's text.
 import extra/undo
-import ../span { Span }
+import ./burst { Burst }
 import ./change { Change }
 import ./pad { Pad }
-
-// A run of keys that's undone as one step, and where it has left the caret.
-data Burst { is_erasing: Bool, caret: Span }
 
 pub type History { steps: undo.History<Pad>, burst: Burst? = none }
 
@@ -19,20 +16,11 @@ pub fn History.record(edit self, before: Pad) {
   @burst = none
 }
 
-// Each word that's typed is a step, and so is each run of erasing.
 pub fn History.record_edit(edit self, before: Pad, change: Change, after: Pad) {
   if before.document == after.document { return }
-  is_erasing = change.typed.is_empty()
-  is_key = change.typed.char_count() <= 1
-  if not is_key or @burst != (Burst { is_erasing, caret: before.selection }) {
-    @steps.record(before)
-  }
-
-  @burst = if is_key and not change.ends_word() {
-    Burst { is_erasing, caret: after.selection }
-  } else {
-    none
-  }
+  goes_on = @burst is some(burst) and burst.takes(change, before.selection)
+  if not goes_on { @steps.record(before) }
+  @burst = Burst.after(change, after.selection)
 }
 
 pub fn History.undo(edit self, edit pad: Pad) {

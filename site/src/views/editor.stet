@@ -1,6 +1,7 @@
 import icons { Icon }
 import router
 import widgets/dialog
+import widgets/shortcuts
 import widgets/toasts
 import ../snippets/entry { Entry }
 import ../state/editing
@@ -9,8 +10,8 @@ import ./insert_bar { InsertBar }
 import ./wording { Preview }
 
 pub view SnippetEditor(start: Entry) {
-  var entry = start
   var has_tried = false
+  live entry = editing.current
   live problem = @entry.problem(shelf.library)
   live heading = if start.replacing is none { "New snippet" } else { "Edit snippet" }
 
@@ -55,22 +56,33 @@ pub view SnippetEditor(start: Entry) {
     }
   }
 
-  <dialog.Dialog class="editor" aria-label={@heading} on.close={cancel()}>
-    <form on.submit={save()}>
+  <dialog.Dialog class="editor" aria-label={@heading} on.close={cancel()} on.keydown={press(event)}>
+    <form on.submit={save()} on.compositionend={editing.end_composing()}>
       <h2>{@heading}</h2>
       <div class="fields">
         <label>
           "Abbreviation"
           <input
+            id="abbreviation"
             autofocus
             autocomplete="off"
             autocapitalize="off"
             spellcheck="false"
-            value={edit @entry.abbreviation}
+            value={@entry.abbreviation}
+            on.beforeinput={editing.note_selection(:abbreviation)}
+            on.input={editing.take_input(:abbreviation, value, event.is_composing)}
           />
         </label>
         <label>
-          "Title" <input autocomplete="off" placeholder="Optional" value={edit @entry.title}/>
+          "Title"
+          <input
+            id="title"
+            autocomplete="off"
+            placeholder="Optional"
+            value={@entry.title}
+            on.beforeinput={editing.note_selection(:title)}
+            on.input={editing.take_input(:title, value, event.is_composing)}
+          />
         </label>
         <label class="full">
           "Text"
@@ -78,10 +90,12 @@ pub view SnippetEditor(start: Entry) {
             id="source"
             required
             placeholder={`Dear {Name}, …`}
-            value={edit @entry.source}
+            value={@entry.source}
+            on.beforeinput={editing.note_selection(:source)}
+            on.input={editing.take_input(:source, value, event.is_composing)}
           ></textarea>
         </label>
-        <div class="full"><InsertBar entry={edit @entry}/></div>
+        <div class="full"><InsertBar entry={@entry}/></div>
       </div>
       <div id="outcome" class="outcome">
         match @problem {
@@ -104,6 +118,29 @@ pub view SnippetEditor(start: Entry) {
       </footer>
     </form>
   </dialog.Dialog>
+}
+
+fn press(key: KeyEvent) {
+  match shortcuts.keys_of(key) else return {
+    "mod+z" => editing.undo()
+    "mod+shift+z" | "mod+y" => editing.redo()
+    else => return
+  }
+
+  key.prevent_default()
+}
+
+// The browser's own Undo, as from its menu, comes to whichever field it last saw edited, even one
+// that's behind the editor.
+pub fn take_browser_undo(event: TextEvent) {
+  if editing.opened is none { return }
+  match event.input_type {
+    "historyUndo" => editing.undo()
+    "historyRedo" => editing.redo()
+    else => return
+  }
+
+  event.prevent_default()
 }
 
 fn may_replace_newer() -> Bool {

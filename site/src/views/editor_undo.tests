@@ -1,4 +1,5 @@
 // Undo and Redo in the snippet editor, and the draft that's behind it.
+import random
 import test_tabs { BrowserTab, css }
 import ./steps { keys, open_empty_draft }
 
@@ -48,12 +49,10 @@ table Control  | label: Str {
   button       | "Cancel"
 }
 
-type Step = word(Control) | paste(Control) | own_blank | date | undo(Control) | redo(Control, Bool)
-type Steps = List<Step> where it.size <= 10
+type Step = word | paste | own_blank | date | undo | redo | redo_with_y
 
-test "whatever is done in the editor, its fields go back and forth, and the draft stays" (
-  steps: Steps,
-) {
+// A page is slow to open, so this draws a few long runs, and not many short ones.
+test "whatever is done in the editor, its fields go back and forth, and the draft stays" {
   set_time_limit(120s)
   tab = open_empty_draft()
   keys(tab, "a b c d")
@@ -61,28 +60,30 @@ test "whatever is done in the editor, its fields go back and forth, and the draf
   tab.press("ctrl+a")
   tab.click("Make a snippet")
 
-  var versions = [fields(tab)].list(), at = 0
-  for step in steps + [Step.undo(:text)] {
+  var rng = random.new(each(1, 2, 3)), versions = [fields(tab)].list(), at = 0
+  choices = [Step.undo, :undo].list() + Step.all
+  for _ in 0..50 {
+    (step, control) = (choices[rng.below(choices.size)], Control.all[rng.below(Control.all.size)])
+    if control == :button and step is :word | :paste { continue }
     match step {
-      :word(:button) | :paste(:button) => continue
-      :word(control) => {
+      :word => {
         tab.focus(control.label)
         keys(tab, "xy ")
       }
-      :paste(control) => tab.paste(control.label, "é{versions.size}")
+      :paste => tab.paste(control.label, "é{versions.size}")
       :own_blank => tab.click("Own blank")
       :date => {
         tab.click("Date")
         tab.click("Today")
       }
-      :undo(control) => tab.press_in(control.label, "ctrl+z")
-      :redo(control, with_y) =>
-        tab.press_in(control.label, if with_y { "ctrl+y" } else { "ctrl+shift+z" })
+      :undo => tab.press_in(control.label, "ctrl+z")
+      :redo => tab.press_in(control.label, "ctrl+shift+z")
+      :redo_with_y => tab.press_in(control.label, "ctrl+y")
     }
 
     match step {
-      :undo(_) => at = max(at - 1, 0)
-      :redo(_, _) => at = min(at + 1, versions.size - 1)
+      :undo => at = max(at - 1, 0)
+      :redo | :redo_with_y => at = min(at + 1, versions.size - 1)
       else => {
         at += 1
         versions = versions[..at] + [fields(tab)]

@@ -3,9 +3,8 @@ import icons { Icon }
 import widgets/menus { Menu, MenuItem }
 import ../snippets/entry { Entry }
 import ../snippets/template { unused_label }
-import ../span { Span }
+import ../state/editing { insert }
 import ../state/shelf
-import ../state/text_field
 
 table SampleDate | label: Str             | source: Str {
   today          | "Today"                | `{@today}`
@@ -18,26 +17,14 @@ table SampleDate | label: Str             | source: Str {
   digits         | "Today, in digits"     | `{@today as short}`
 }
 
-pub view InsertBar(edit entry: Entry) {
-  // The part that's `to_select` is left ready to be typed over.
-  fn insert(before: Str, to_select: Str = "", after: Str = "") {
-    source = copy @entry.source
-    at = text_field.selection("source", source) else Span.at(source.size)
-    @entry.source = source[..at.from] + before + to_select + after + source[at.to..]
-    from = at.from + before.size
-    text_field.show("source", @entry.source, Span { from, to: from + to_select.size })
-    Window.focus("source")
-  }
-
+pub view InsertBar(entry: Entry) {
   <div class="row" role="group" aria-label="Insert">
     <Menu class="small">
       view label() { <Icon name={icons.text_cursor_input}/>"Blank" }
-      <MenuItem
-        on.click={insert(`{`, to_select: unused_label("Name", @entry.labels()), after: "}")}
-      >
+      <MenuItem on.click={insert(`{`, to_select: unused_label("Name", entry.labels()), after: "}")}>
         "A new blank"
       </MenuItem>
-      for blank in @entry.blanks() key blank.label {
+      for blank in entry.blanks() key blank.label {
         <MenuItem on.click={insert("\{{blank.label}}")}>"Linked to {blank.name()}"</MenuItem>
       }
     </Menu>
@@ -45,7 +32,7 @@ pub view InsertBar(edit entry: Entry) {
       type="button"
       class="small"
       title="A blank that’s new each time, and isn’t shared with the rest of the letter"
-      on.click={insert(`{+`, to_select: unused_label("Item", @entry.labels()), after: "}")}
+      on.click={insert(`{+`, to_select: unused_label("Item", entry.labels()), after: "}")}
     >
       <Icon name={icons.plus}/>"Own blank"
     </button>
@@ -54,7 +41,7 @@ pub view InsertBar(edit entry: Entry) {
       class="small"
       on.click={insert(
         `{`,
-        to_select: unused_label("Choice", @entry.labels()),
+        to_select: unused_label("Choice", entry.labels()),
         after: ": this | that}",
       )}
     >

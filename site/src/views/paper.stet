@@ -2,6 +2,7 @@
 import browser
 import widgets/combobox
 import widgets/shortcuts
+import ../state/editing
 import ../state/writing
 import ./hint
 import ./layers { Layers }
@@ -106,8 +107,10 @@ fn run_shortcut(key: KeyEvent) {
   key.prevent_default()
 }
 
-// Undo can also come from the browser's menu, or from shaking a phone.
+// Undo can also come from the browser's menu, or from shaking a phone. It comes here even while
+// the snippet editor covers the pad.
 fn before_input(event: TextEvent) {
+  if editing.opened is not none { return event.prevent_default() }
   if not event.is_composing { writing.catch_up() }
   match event.input_type {
     "historyUndo" => writing.undo()
