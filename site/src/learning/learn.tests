@@ -151,6 +151,7 @@ test "a blank is marked just when its text differed in one letter, whoever wrote
     ([Piece.expanded("\nPS\n")].list(), "+"),
     ([Piece.typed("\n---\n")].list(), ""),
     ([Piece.expanded("\n---\n")].list(), ""),
+    ([Piece.typed("\n\t--- \n")].list(), ""),
     ([Piece.typed("\n-"), :expanded("--"), :typed("\n")].list(), ""),
   )
   pieces = [Piece.typed(parcel("A-1", "van"))] + between + [Piece.typed(parcel("B-2", "van"))]

@@ -11,6 +11,7 @@ fn after(typed: Str) -> BrowserTab {
     ("gr", `Dear {Name},`),
     ("bo", `Thanks, {Name}, for order {Order}.`),
     ("cl", `Bye, {name}. Ref {Order}.`),
+    ("fin", "Bye, \{Name}.\n---"),
     ("itm", `{+Item} for {Name} ({Item}).`),
     ("tm", `At {Time: 10:00}.`),
     ("alt", `Or {Time: noon | dusk}.`),
@@ -156,6 +157,15 @@ test "a line of hyphens starts a new letter, and erasing it links nothing" {
   expect tab.value("Draft") == "Dear Ann,\n---\nDear Bob,"
   keys(tab, "⇥{"←".repeat(10)}⌫⌫⌫←←o")
   expect tab.value("Draft") == "Dear Anno,\n\nDear Bob,"
+}
+
+test "the Space that sets off a sign-off doesn't undo its dividing line" {
+  expect after("gr Ann⇥\nfin \ngr ").value("Draft") == "Dear Ann,\nBye, Ann.\n--- \nDear [Name],"
+}
+
+test "a line divides with spaces around its hyphens, but not between them or with other text" {
+  (line, end) = each(("  ---  ", "Dear [Name],"), ("- - -", "Dear Ann, "), ("--- x", "Dear Ann, "))
+  expect after("gr Ann⇥\n{line}\ngr ").value("Draft") == "Dear Ann,\n{line}\n{end}"
 }
 
 test "a blank that has no copy left in the letter isn't joined" {
