@@ -22,8 +22,17 @@ pub fn dividers(text: [u8]) -> List<Int> {
 }
 
 pub spec fn ends_divider(text: [u8], at: Int) -> Bool {
-  0 <= at < text.size and text[at] == '\n' and any line in 0..=at - 3 {
-    (line == 0 or text[line - 1] == '\n') and every i in line..at { text[i] == '-' }
+  0 <= at < text.size and text[at] == '\n' and any line in 0..=at {
+    (line == 0 or text[line - 1] == '\n') and any from in line..=at {
+      any to in from + 3..=at { is_ruled(text, line, from, to, at) }
+    }
+  }
+}
+
+// `line..end` has hyphens in `from..to`, and only spaces and tabs before and after them.
+spec fn is_ruled(text: [u8], line: Int, from: Int, to: Int, end: Int) -> Bool {
+  0 <= line <= from <= to <= end <= text.size and every i in line..end {
+    if from <= i < to { text[i] == '-' } else { text[i] is ' ' | '\t' }
   }
 }
 
