@@ -1,24 +1,36 @@
-// A line of three or more hyphens and nothing else divides a draft into letters.
+// A line of three or more hyphens divides a draft into letters. Spaces and tabs may come before or
+// after them, since those can't be seen.
 
 // The offset of the line break that ends each such line.
 pub fn dividers(text: [u8]) -> List<Int> {
   claim every at: Int { result.has(at) == ends_divider(text, at) }
 
-  var found = List<Int>(), line = 0, is_all_hyphens = true
+  var found = List<Int>(), line = 0
   for at, byte in text {
     invariant 0 <= line <= at and (line == 0 or text[line - 1] == '\n')
     invariant every i in line..at { text[i] != '\n' }
-    invariant is_all_hyphens == every i in line..at { text[i] == '-' }
+    invariant every end: Int { found.has(end) == (end < at and ends_divider(text, end)) }
 
     if byte == '\n' {
-      if is_all_hyphens and at - line >= 3 { found.push(at) }
-      (line, is_all_hyphens) = (at + 1, true)
-    } else if byte != '-' {
-      is_all_hyphens = false
+      if is_divider(text, line, at) { found.push(at) }
+      line = at + 1
     }
   }
 
   found
+}
+
+fn is_divider(text: [u8], line: Int, end: Int) -> Bool {
+  require 0 <= line <= end <= text.size
+  claim result == any from in line..=end {
+    any to in from + 3..=end { is_ruled(text, line, from, to, end) }
+  }
+
+  var from = line, to = end
+  while from < to and text[from] is ' ' | '\t' { from += 1 }
+  while from < to and text[to - 1] is ' ' | '\t' { to -= 1 }
+  prove is_ruled(text, line, from, to, end) == text[from..to].all(byte => byte == '-')
+  to - from >= 3 and text[from..to].all(byte => byte == '-')
 }
 
 pub spec fn ends_divider(text: [u8], at: Int) -> Bool {
