@@ -1,7 +1,7 @@
 // Blanks that are shared across a letter.
 import test_tabs { BrowserTab, css, role, wait }
 import ../helpers { old_draft }
-import ./steps { keys, notices, open_empty_draft, saved_text }
+import ./steps { click_mark, keys, notices, open_empty_draft, saved_text }
 
 with test_tabs
 
@@ -38,13 +38,6 @@ test "a name is typed once for a whole letter, and corrected once after a reload
   expect selected(tab) == (2, "A-1")
   keys(tab, "⇤")
   expect selected(tab) == (0, "Anna")
-}
-
-fn click_mark(tab: BrowserTab, index: Int) {
-  (pad, mark) = (tab.bounding_box("Draft"), tab.bounding_boxes(css(".paper mark"))[index])
-  tab.point_at("Draft", mark.x - pad.x + 12.0, mark.y - pad.y + 10.0)
-  tab.pointer_down()
-  tab.pointer_up()
 }
 
 test "Separate gives one passage its own name, which the next snippet joins" {

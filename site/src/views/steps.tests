@@ -35,6 +35,13 @@ pub fn notices(tab: BrowserTab) -> List<Text> {
   tab.texts(css("[data-kind]")).map(text => "{text.trim_suffix(" ×")}").reversed()
 }
 
+pub fn click_mark(tab: BrowserTab, index: Int) {
+  (pad, mark) = (tab.bounding_box("Draft"), tab.bounding_boxes(css(".paper mark"))[index])
+  tab.point_at("Draft", mark.x - pad.x + 12.0, mark.y - pad.y + 10.0)
+  tab.pointer_down()
+  tab.pointer_up()
+}
+
 // Types wherever the focus is, with a sign for each key that has no letter.
 pub fn keys(tab: BrowserTab, typed: Str) {
   for key in typed.chars {
