@@ -148,11 +148,11 @@ test "a blank is marked just when its text differed in one letter, whoever wrote
   (between, mark) = each(
     ([Piece.typed("\n")].list(), "+"),
     ([Piece.typed("\n--\n")].list(), "+"),
-    ([Piece.expanded("\nPS\n")].list(), "+"),
+    ([Piece.expanded("\nPS\n", none)].list(), "+"),
     ([Piece.typed("\n---\n")].list(), ""),
-    ([Piece.expanded("\n---\n")].list(), ""),
+    ([Piece.expanded("\n---\n", none)].list(), ""),
     ([Piece.typed("\n\t--- \n")].list(), ""),
-    ([Piece.typed("\n-"), :expanded("--"), :typed("\n")].list(), ""),
+    ([Piece.typed("\n-"), :expanded("--", none), :typed("\n")].list(), ""),
   )
   pieces = [Piece.typed(parcel("A-1", "van"))] + between + [Piece.typed(parcel("B-2", "van"))]
   expect learned_in(pieces).map(it => template.source_of(it.parts))
@@ -201,8 +201,8 @@ test "used again and again in one letter, a proposal gives back all that it lear
   // Each line has a stretch to itself, so that no two are taken for one passage.
   var pieces = List<Piece>()
   for written in letters {
-    for text in written { pieces.extend([:typed(text), :expanded("\n")]) }
-    pieces.push(:expanded("---\n"))
+    for text in written { pieces.extend([:typed(text), :expanded("\n", none)]) }
+    pieces.push(:expanded("---\n", none))
   }
 
   [proposal] = learned_in(pieces) else panic("the lines have one pattern")

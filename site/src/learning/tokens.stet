@@ -1,6 +1,7 @@
 // Splits texts into words and marks, numbered so that they're quick to compare.
 import unicode
 import ../span { Span }
+import ../words { word_size }
 
 pub data Token {
   source: Int,  // Which text it's in.
@@ -61,21 +62,4 @@ fn spans_in(text: Str) -> List<Span> {
   }
 
   spans
-}
-
-// The size of the word that a text starts with. "We'll", "A-1042", "$1,200.50" and "jo@example.com"
-// are each one word, so that a blank never holds half of one.
-fn word_size(text: Str) -> Size {
-  var size: Size = 0
-  for (at, c) in unicode.char_indices(text) {
-    if unicode.is_word_char(c) or c is '$' | '€' | '£' {
-      size = at + "{c}".size
-    } else if at == 0
-        or at > size
-        or c is not '\'' | '’' | '-' | '_' | '.' | ',' | ':' | '/' | '@' {
-      break
-    }
-  }
-
-  size
 }

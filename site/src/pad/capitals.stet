@@ -77,7 +77,10 @@ spec fn keeps_blanks(before: Document, first_new: Int, after: Document) -> Bool 
   after.pieces.size == before.pieces.size
     and after.fields.size == before.fields.size
     and (every i, piece in before.pieces {
-      after.pieces[i] == piece or (piece is not :blank(_) and after.pieces[i] is :expanded(_))
+      after.pieces[i] == piece
+        or (piece is not :blank(_)
+          and after.pieces[i] is :expanded(_, passage)
+          and passage == piece.passage())
     })
     and every number, was in before.fields {
       now = after.fields[number]

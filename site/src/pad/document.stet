@@ -1,12 +1,13 @@
 // A draft's text, with its linked blanks.
 import json { Json }
 import ../span { Span }
+import ../words { word_end }
 import ./joining
 import ./links { is_arrival }
-import ./old_drafts { DocumentV1 }
+import ./old_drafts { DocumentV2 }
 import ./pieces {
-  BlankCopy, Field, Piece, bytes_of, have_fields, keeps_text, one_piece_changes, passage_end,
-  splice, text_of,
+  BlankCopy, Field, Piece, bytes_of, have_fields, keeps_text, one_piece_changes, owners_of, splice,
+  text_of,
 }
 import ./places { Place, edited, places_of }
 
@@ -15,8 +16,8 @@ pub type Document { pub readonly pieces: List<Piece> = [], pub readonly fields: 
   claim have_fields(@pieces, @fields)
 
 pub Document is Json {
-  version = 2
-  fn upgrade(take old: DocumentV1) -> Document { old.upgraded() }
+  version = 3
+  fn upgrade(take old: DocumentV2) -> Document { old.upgraded() }
 }
 
 pub fn Document.new() -> Document { Document {} }
@@ -30,6 +31,8 @@ pub fn Document.made_of(take pieces: List<Piece>, take fields: List<Field>) -> D
 pub fn Document.text(self) -> Text { text_of(@pieces, @fields) }
 
 pub spec fn Document.places(self) -> [Place] { places_of(@pieces, @fields, 0) }
+
+pub spec fn Document.owners(self) -> [Int?] { owners_of(@pieces, @fields) }
 
 pub fn Document.span_of(self, index: Int) -> Span {
   require 0 <= index < @pieces.size
@@ -110,7 +113,12 @@ pub fn Document.respell(edit self, index: Int, text: Str) {
       == was[..before.start_of(index)] + text.bytes + was[before.start_of(index + 1)..]
   }
 
-  if @pieces[index] is :blank(_) { @fill(index, text) } else { @pieces[index] = :expanded(text) }
+  if @pieces[index] is :blank(_) {
+    @fill(index, text)
+  } else {
+    @pieces[index] = :expanded(text, @pieces[index].passage())
+  }
+
   proof if is_alone {
     one_piece_changes(before.pieces, before.fields, @pieces, @fields, index)
   }
@@ -127,6 +135,12 @@ pub fn Document.overwrite(edit self, span: Span, typed: Str) {
   claim if span.to <= before.size and not @text().is_empty() {
     @fields == old @fields
       and @places() == edited((old self).places(), span.from, span.to, typed.size, [])
+  }
+
+  // What's left of a passage is still that passage's, and what's typed is in none.
+  spec owners = (old self).owners()
+  claim if span.to <= before.size {
+    @owners() == owners[..span.from] + typed.bytes.map(_ => none) + owners[span.to..]
   }
 
   @pieces = splice(@pieces, @fields, span, [:typed(typed)])
@@ -157,9 +171,8 @@ pub fn Document.insert(edit self, span: Span, passage: Document) -> Int {
   // The field of a blank that has joined is left unused, like one whose copies have been erased.
   @fields.extend(passage.fields)
   proof places.reads_the_same(@pieces, before.fields, @fields, 0)
-  proof places.places_join(arrived, [passage_end], @fields, span.from)
   spec added = arrived
-  @pieces = splice(@pieces, @fields, span, arrived + [passage_end])
+  @pieces = splice(@pieces, @fields, span, arrived)
   prove if span.to <= bytes_of(before.pieces, before.fields).size {
     has_arrived(before, span, added, self)
   }
@@ -439,14 +452,25 @@ pub fn Document.unlinked_by(self, span: Span) -> List<Text> {
   labels
 }
 
-// The last piece of the passage that a blank is in.
+// The last of the wording and blanks that are left of a blank's passage.
 pub fn Document.last_of_passage(self, blank: Int) -> Int {
-  passage = @pieces[blank].passage() else return blank
-  var last = blank
-  for index in blank + 1..@pieces.size {
-    runs_on = index == last + 1 and @pieces[index] is :expanded(_) and @pieces[index] != passage_end
-    if runs_on or @pieces[index].passage() == passage { last = index }
-  }
+  require 0 <= blank < @pieces.size
+  claim blank <= result < @pieces.size and @pieces[result].passage() == @pieces[blank].passage()
+  claim every later in @pieces[result + 1..] { later.passage() != @pieces[blank].passage() }
 
-  last
+  passage = @pieces[blank].passage()
+  @pieces.find_last_where(piece => piece.passage() == passage) else panic("the blank is in it")
+}
+
+// Where a blank's passage ends. That's never within a word, or within a blank that the word runs
+// into.
+pub fn Document.end_of_passage(self, blank: Int) -> Size {
+  require 0 <= blank < @pieces.size
+  claim result >= @start_of(@last_of_passage(blank) + 1)
+  claim every index: Int { not @is_across(index, result) }
+
+  text = @text()
+  var end = word_end(text, @span_of(@last_of_passage(blank)).to)
+  while @blank_across(end) is some(index) { end = word_end(text, @span_of(index).to) }
+  end
 }

@@ -4,7 +4,8 @@ import ../helpers { copy_of }
 fn note() -> Document {
   Document {
     pieces: [
-      :expanded("Hi "), copy_of(0), :expanded(", "), copy_of(1), :expanded(". Bye "), copy_of(0),
+      :expanded("Hi ", 0), copy_of(0), :expanded(", ", 0), copy_of(1), :expanded(". Bye ", 0),
+      copy_of(0),
     ],
     fields: [Field { label: "Name" }, Field { label: "Day" }],
   }
@@ -44,7 +45,7 @@ test "two passages from one snippet are linked, and each has its stops" {
   _ = document.insert(Span.at(0), note())
   document.fill(1, "Al")
   expect document.text() == "Hi Al, [Day]. Bye AlHi Al, [Day]. Bye Al"
-  expect document.stops() == [1, 3, 8, 10] and document.count_to_fill() == 1
+  expect document.stops() == [1, 3, 7, 9] and document.count_to_fill() == 1
 }
 
 test "typing makes one piece" {

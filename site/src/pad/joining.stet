@@ -22,7 +22,9 @@ pub fn arrival(draft: Document, span: Span, passage: Document) -> List<Piece> {
       passage: first,
       arrived_filled: found[own.field] is some(joined) and draft.fields[joined].has_text(),
     })
-    else => piece
+    // With no field, it doesn't use up its number, and has no blank to ask where it ends.
+    :expanded(text, _) => :expanded(text, if passage.fields.is_empty() { none } else { first })
+    :typed(_) => piece
   })
 }
 

@@ -19,7 +19,7 @@ type Scrap = open | close | word | unfilled | filled | emptied
 test "a label is found just when the text has one that's no unfilled blank" (scraps: [Scrap]) {
   pieces = scraps.map(scrap => match scrap {
     :open => Piece.typed("[")
-    :close => :expanded("]")
+    :close => :expanded("]", none)
     :word => :typed("Name")
     :unfilled => copy_of(0)
     :filled => copy_of(1)

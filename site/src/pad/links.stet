@@ -22,6 +22,10 @@ pub spec fn is_arrival(draft: Document, span: Span, passage: Document, arrived: 
               and now.field == first + own
               and not now.arrived_filled
           }
+      } else if piece is :expanded(text, _) {
+        arrived[i] is :expanded(same, number)
+          and same == text
+          and number == if passage.fields.is_empty() { none } else { some(first) }
       } else {
         arrived[i] == piece
       }

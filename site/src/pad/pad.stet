@@ -433,7 +433,7 @@ pub fn Pad.go_forward(edit self) -> Bool {
   last = @document.last_of_passage(current)
   match @document.stops().first_where(stop => current < stop <= last) {
     some(next) => @enter(next)
-    none => @rest_at(@document.span_of(last).to)
+    none => @rest_at(@document.end_of_passage(current))
   }
 
   true
@@ -511,9 +511,7 @@ pub fn Pad.insert(edit self, passage: Document) -> (List<Text>, List<Text>) {
       and @document.are_arrivals_named((old @document).fields.size, result.1)
   }
 
-  if @active is some(index) {
-    @rest_at(@document.span_of(@document.last_of_passage(index)).to)
-  }
+  if @active is some(index) { @rest_at(@document.end_of_passage(index)) }
 
   @selection = @document.with_whole_labels(@selection)
   unlinked = @document.unlinked_by(@selection)

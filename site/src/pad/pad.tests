@@ -1,3 +1,4 @@
+import unicode
 import ../helpers { copy_of, library_of }
 import ./passage
 import ./pieces { Piece }
@@ -135,9 +136,13 @@ test "Tab ends where the passage does, wherever that is, and after edits elsewhe
   var pad = Pad {}
   pad.press("x ty hi Ann⇥now⇥ y")
   at = each(0..=33)
-  rest = copy pad.document.text()[at..]
+  name = each("yo", "two")
+
+  // `two` ends in a blank, whose text makes one word with any letters that follow it.
+  after_at = copy pad.document.text()[at..]
+  rest = unicode.split_prefix_where(after_at, c => name == "two" and unicode.is_letter(c)).1
   pad.rest_at(at)
-  _ = pad.insert(passage_for(each("yo", "two")))
+  _ = pad.insert(passage_for(name))
   pad.press("Bo⇥then⇥")
   expect pad.document.text()[pad.selection.from..] == rest
 
@@ -475,4 +480,21 @@ test "Escape steps out in front from a caret at a blank's start, and otherwise b
       expect pad.active is none
     }
   }
+}
+
+test "what's left of a copy that was cut into still ends its passage" {
+  var pad = Pad {}
+  pad.press("two Ann⇥b⇥")
+  pad.replace_text(Span { from: "Annb".size, to: "Annb/A".size }, " ")
+  pad.press("⇤⇥!")
+  expect pad.document.text() == "Annb nn!"
+}
+
+test "a passage whose last word runs into another's blank ends after that blank" {
+  var pad = Pad {}
+  pad.press("two a⇥b⇥\n---\ntwo Ann Lee⇥-")
+  pad.replace_text(Span { from: "ab/a".size, to: "ab/a\n---\n".size }, "")
+  pad.enter(1)
+  pad.press("⇥!")
+  expect pad.document.text() == "ab/aAnn Lee!-/Ann Lee"
 }

@@ -42,10 +42,10 @@ spec fn is_marked(parts: [Part], name: Text) -> Bool {
 
 spec fn stands_for(piece: Piece, fields: [Field], part: Part) -> Bool {
   match part {
-    :wording(text) => piece == :expanded(text)
+    :wording(text) => piece == :expanded(text, 0)
     :blank(_) => piece.field() is some(at) and at < fields.size and not fields[at].is_date
     :date(_) => piece.field() is some(at) and at < fields.size and fields[at].is_date
-    :include(_) => piece is :expanded(_)
+    :include(_) => piece is :expanded(_, _)
   }
 }
 
@@ -71,7 +71,7 @@ fn link(parts: [Part], show_date: fn(DateRule) -> Text) -> Document {
     }
 
     match part {
-      :wording(text) => pieces.push(:expanded(text))
+      :wording(text) => pieces.push(:expanded(text, 0))
       :blank(blank) => {
         at = fields.position_or_insert(:blank(blank.link_key()), Field { label: blank.name() })
         if blank.is_own() { fields.value_at(at).is_own = true }
@@ -84,7 +84,7 @@ fn link(parts: [Part], show_date: fn(DateRule) -> Text) -> Document {
         pieces.push(:blank(BlankCopy { field: at }))
       }
       // Only a snippet that doesn't exist is left, and the library refuses to save one of those.
-      :include(_) => pieces.push(:expanded(part.source()))
+      :include(_) => pieces.push(:expanded(part.source(), 0))
     }
   }
 

@@ -5,8 +5,8 @@ import ../span { Span }
 import ./places { edited, is_split, places_from, places_of }
 
 // Wording that came from a snippet is told apart from what was typed, so that it isn't proposed
-// again.
-pub type Piece = typed(Text) | expanded(Text) | blank(BlankCopy)
+// again. It has its passage's number, as a blank does, unless that came with no blank or date.
+pub type Piece = typed(Text) | expanded(text: Text, passage: Int?) | blank(BlankCopy)
 Piece is Json
 
 // One of the places that show a field.
@@ -17,9 +17,6 @@ pub data BlankCopy {
 }
 
 BlankCopy is Json
-
-// This follows each passage in a draft, and keeps it apart from another snippet's wording.
-pub const passage_end = Piece.expanded("")
 
 pub data Field {
   label: Text,
@@ -37,7 +34,7 @@ pub fn Field.text(self) -> Text { @value else "[{@label}]" }
 
 pub fn Piece.text(self, fields: [Field]) -> Text {
   match self {
-    :typed(text) | :expanded(text) => text
+    :typed(text) | :expanded(text, _) => text
     :blank(blank) => if fields.get(blank.field) is some(shown) { shown.text() } else { "" }
   }
 }
@@ -48,7 +45,11 @@ pub fn Piece.field(self) -> Size? {
 }
 
 pub fn Piece.passage(self) -> Int? {
-  if self is :blank(blank) { blank.passage } else { none }
+  match self {
+    :typed(_) => none
+    :expanded(_, passage) => passage
+    :blank(blank) => blank.passage
+  }
 }
 
 pub fn Piece.is_linked_to(self, other: Piece) -> Bool {
@@ -69,6 +70,18 @@ pub spec fn keeps_text(before: [Field], after: [Field]) -> Bool {
 
 pub spec fn bytes_of(pieces: [Piece], fields: [Field]) -> [u8] {
   pieces.flat_map(piece => piece.text(fields).bytes)
+}
+
+// For each byte of the text, the passage that it's from.
+pub spec fn owners_of(pieces: [Piece], fields: [Field]) -> [Int?] {
+  pieces.flat_map(piece => piece.text(fields).bytes.map(_ => piece.passage()))
+}
+
+pub proof fn each_byte_has_an_owner(pieces: [Piece], fields: [Field]) {
+  about owners_of(pieces, fields)
+  claim owners_of(pieces, fields).size == bytes_of(pieces, fields).size
+
+  if pieces.size > 0 { each_byte_has_an_owner(pieces[1..], fields) }
 }
 
 pub fn text_of(pieces: [Piece], fields: [Field]) -> Text {
@@ -132,6 +145,12 @@ pub fn splice(pieces: [Piece], fields: [Field], span: Span, inserted: [Piece]) -
     )
   }
 
+  spec owners = owners_of(pieces, fields)
+  claim if span.to <= before.size {
+    owners_of(result, fields)
+      == owners[..span.from] + owners_of(inserted, fields) + owners[span.to..]
+  }
+
   claim if have_fields(pieces, fields) and have_fields(inserted, fields) {
     have_fields(result, fields)
   }
@@ -159,6 +178,7 @@ fn split(
 ) -> (List<Piece>, List<Piece>) {
   claim bytes_of(result.0, fields) + bytes_of(result.1, fields) == bytes_of(pieces, fields)
   claim bytes_of(result.0, fields).size == min(at, bytes_of(pieces, fields).size)
+  claim owners_of(result.0, fields) + owners_of(result.1, fields) == owners_of(pieces, fields)
   claim is_split(pieces, fields, at, empty_go_first, result.0, result.1)
   claim if have_fields(pieces, fields) {
     have_fields(result.0, fields) and have_fields(result.1, fields)
@@ -190,18 +210,20 @@ fn split(
 }
 
 fn Piece.cut_to(self, text: Str) -> Piece {
-  if self is :typed(_) { :typed(text) } else { :expanded(text) }
+  if self is :typed(_) { :typed(text) } else { :expanded(text, @passage()) }
 }
 
 // Runs neighbors of one kind together, so that typing doesn't leave a piece for each key.
 fn joined(pieces: [Piece], fields: [Field]) -> List<Piece> {
   claim bytes_of(result, fields) == bytes_of(pieces, fields)
+  claim owners_of(result, fields) == owners_of(pieces, fields)
   claim places_of(result, fields, 0) == places_of(pieces, fields, 0)
   claim if have_fields(pieces, fields) { have_fields(result, fields) }
 
   var kept = List<Piece>()
   for i, piece in pieces {
     invariant bytes_of(kept, fields) == bytes_of(pieces[..i], fields)
+    invariant owners_of(kept, fields) == owners_of(pieces[..i], fields)
     invariant places_of(kept, fields, 0) == places_of(pieces[..i], fields, 0)
     invariant if have_fields(pieces, fields) { have_fields(kept, fields) }
 
@@ -212,7 +234,7 @@ fn joined(pieces: [Piece], fields: [Field]) -> List<Piece> {
       prove kept == kept[..kept.size - 1] + [last]
       kept.pop()
       kept.push(both)
-    } else if piece != :typed("") {
+    } else if piece is :blank(_) or not piece.text(fields).is_empty() {
       kept.push(piece)
     }
   }
@@ -223,9 +245,8 @@ fn joined(pieces: [Piece], fields: [Field]) -> List<Piece> {
 fn Piece.joined_with(self, next: Piece) -> Piece? {
   match (self, next) {
     (:typed(first), :typed(second)) => :typed(first + second)
-    (:typed(first), :expanded("")) => :typed(first)  // Typed text ends a passage by itself.
-    (:expanded(first), :expanded(second)) if first.is_empty() == second.is_empty() =>
-      :expanded(first + second)
+    (:expanded(first, passage), :expanded(second, other)) if passage == other =>
+      :expanded(first + second, passage)
     else => none
   }
 }
