@@ -1,0 +1,62 @@
+// An emptied copy has no text to erase, but goes when the text around it does.
+import test_tabs { BrowserTab }
+import ./steps { keys, notices, open_empty_draft, saved_text }
+
+with test_tabs
+
+fn after(typed: Str) -> BrowserTab {
+  tab = open_empty_draft()
+  tab.store(:unsent, "snippets", saved_text([
+    ("gr", `Dear {Name},`),
+    ("ty", `Thanks, {Name}`),
+    ("two", `Dear {Name}, bye {Name}.`),
+  ]))
+  keys(tab, typed)
+  tab
+}
+
+fn erase_until(tab: BrowserTab, wanted: Str) {
+  while tab.value("Draft").size > wanted.size { keys(tab, "⌫") }
+  expect tab.value("Draft") == wanted
+}
+
+fn without_meeting() -> BrowserTab {
+  tab = open_empty_draft()
+  keys(tab, "Hello.\n\nmtg ⌫↘")
+  erase_until(tab, "Hello.\n\n")
+  tab
+}
+
+test "the blanks of a passage that's been erased aren't joined" {
+  set_time_limit(120s)
+  tab = without_meeting()
+  keys(tab, "inv Ann")
+  expect tab.value("Draft").lines()[2] == "Dear Ann,"
+}
+
+test "nor are they counted, or filled after a reload" {
+  set_time_limit(120s)
+  tab = without_meeting()
+  keys(tab, "Bye.")
+  tab.click("Copy")
+  expect notices(tab) == ["Copied."]
+  tab.reload()
+  keys(tab, "Hi")
+  expect tab.value("Draft") == "Hello.\n\nBye.Hi"
+}
+
+test "erasing a passage's text as a selection takes the emptied copy at its end" {
+  tab = after("Hello.\n\nty A⌫⎋{"⇠".repeat("Thanks, ".size)}⌫gr Bo")
+  expect tab.value("Draft") == "Hello.\n\nDear Bo,"
+}
+
+test "Backspace takes the emptied copy that it runs over, and leaves the other" {
+  tab = after("two ⌫↘")
+  erase_until(tab, "Dear , bye")
+  keys(tab, "⇤Ann")
+  expect tab.value("Draft") == "Dear Ann, bye"
+}
+
+test "a blank that's emptied from inside stays" {
+  expect after("two A⌫⌫⌫Bo").value("Draft") == "Dear Bo, bye Bo."
+}
