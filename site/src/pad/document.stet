@@ -2,6 +2,7 @@
 import json { Json }
 import ../span { Span }
 import ../words { word_end }
+import ./emptied { Erasure, is_all_within, passages_within, spared }
 import ./joining
 import ./links { is_arrival }
 import ./old_drafts { DocumentV2 }
@@ -124,6 +125,43 @@ pub fn Document.respell(edit self, index: Int, text: Str) {
   }
 }
 
+pub fn Document.has_emptied_at(self, offset: Size) -> Bool {
+  @pieces_holding(Span.at(offset)).any(index => @field_at(index)?.value == "")
+}
+
+// Removes the emptied copies that are at an offset.
+pub fn Document.remove_emptied_at(edit self, offset: Size) {
+  claim @fields == old @fields and bytes_of(@pieces, @fields) == bytes_of(old @pieces, @fields)
+  claim @owners() == (old self).owners()
+  claim @places() == (old self).places().filter(it => it.from != offset or it.to != offset)
+
+  @pieces = emptied.without(@pieces, @fields, :at(offset))
+}
+
+// Removes the emptied copies of each passage that's about to lose the last of its text.
+fn Document.clear_for(edit self, span: Span) {
+  claim is_cleared(old self, span, self)
+
+  erased = passages_within(@pieces, @fields, span)
+  prove every it in @places() {
+    Erasure.of_passages(erased).takes(it)
+      == (it.from == it.to and is_all_within(@owners(), span, it.passage))
+  }
+
+  @pieces = emptied.without(@pieces, @fields, :of_passages(erased))
+}
+
+spec fn is_cleared(before: Document, span: Span, after: Document) -> Bool {
+  after.fields == before.fields
+    and bytes_of(after.pieces, after.fields) == bytes_of(before.pieces, before.fields)
+    and after.owners() == before.owners()
+    and after.places() == before.places_spared_by(span)
+}
+
+pub spec fn Document.places_spared_by(self, span: Span) -> [Place] {
+  spared(@places(), @owners(), span)
+}
+
 // An ordinary edit, which changes nothing outside its span, even if it cuts into a linked blank.
 pub fn Document.overwrite(edit self, span: Span, typed: Str) {
   spec before = (old self).text().bytes
@@ -131,10 +169,10 @@ pub fn Document.overwrite(edit self, span: Span, typed: Str) {
     @text().bytes == before[..span.from] + typed.bytes + before[span.to..]
   }
 
-  // The blanks that it doesn't touch stay linked as they were, unless no text is left at all.
+  // The other blanks stay linked as they were, unless no text is left at all.
   claim if span.to <= before.size and not @text().is_empty() {
     @fields == old @fields
-      and @places() == edited((old self).places(), span.from, span.to, typed.size, [])
+      and @places() == edited((old self).places_spared_by(span), span.from, span.to, typed.size, [])
   }
 
   // What's left of a passage is still that passage's, and what's typed is in none.
@@ -143,6 +181,7 @@ pub fn Document.overwrite(edit self, span: Span, typed: Str) {
     @owners() == owners[..span.from] + typed.bytes.map(_ => none) + owners[span.to..]
   }
 
+  @clear_for(span)
   @pieces = splice(@pieces, @fields, span, [:typed(typed)])
   if @text().is_empty() { self = Document {} }
 }
@@ -153,6 +192,7 @@ pub fn Document.insert(edit self, span: Span, passage: Document) -> Int {
   claim keeps_text(old @fields, @fields)
   claim if span.to <= (old self).text().size { is_inserted(old self, span, passage, self) }
 
+  @clear_for(span)
   spec before = self
   first = @fields.size
   arrived = joining.arrival(self, span, passage)
@@ -184,8 +224,10 @@ pub fn Document.insert(edit self, span: Span, passage: Document) -> Int {
 pub spec fn is_inserted(before: Document, span: Span, passage: Document, after: Document) -> Bool {
   keeps_text(before.fields, after.fields)
     and after.fields[before.fields.size..] == passage.fields
-    and any arrived: List<Piece> {
-      is_arrival(before, span, passage, arrived) and has_arrived(before, span, arrived, after)
+    and any draft: Document {
+      is_cleared(before, span, draft) and any arrived: List<Piece> {
+        is_arrival(draft, span, passage, arrived) and has_arrived(draft, span, arrived, after)
+      }
     }
 }
 

@@ -27,6 +27,9 @@ pub fn DocumentV2.upgraded(self) -> Document {
     }
   }
 
+  // Erasing a passage used to leave its emptied copies behind, unless that left the draft empty.
+  with_text = Set.of(pieces.filter(it => not it.text(@fields).is_empty()).map(it => it.passage()))
+  if not with_text.is_empty() { pieces.retain(it => with_text.has(it.passage())) }
   Document.made_of(pieces, @fields)
 }
 

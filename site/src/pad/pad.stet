@@ -124,9 +124,11 @@ fn Pad.relocated(self, offset: Size, before: Document) -> Size {
 // An edit within a blank goes to all its copies, and any other is made just where it is. Returns
 // the names of the blanks that have had a copy unlinked, which the person has to be told.
 pub fn Pad.apply(edit self, change: Change) -> List<Text> {
-  spec before = old @document
-  spec target = (old self).target_of(change)
-  spec goes_through = (old self).goes_through(change)
+  // Any emptied copies that it runs over go first, and the rest is said of the pad without them.
+  spec start = (old self).past_emptied(change)
+  spec before = start.document
+  spec target = start.target_of(change)
+  spec goes_through = start.goes_through(change)
 
   // What's typed or erased in a blank goes to its field, and so to every copy.
   claim if target is some(index)
@@ -145,7 +147,7 @@ pub fn Pad.apply(edit self, change: Change) -> List<Text> {
   }
 
   // It takes the place of the whole label, if the blank hasn't been filled yet.
-  claim if old @active is some(index)
+  claim if start.active is some(index)
       and before.field_at(index) is some(field)
       and field.value is none
       and before.span_of(index) returns blank
@@ -158,7 +160,7 @@ pub fn Pad.apply(edit self, change: Change) -> List<Text> {
   // Enter on a blank that Tab has just reached changes nothing, and wherever it's pressed, it never
   // leaves a blank with a line break for its only text.
   claim if change.typed == "\n" {
-    (if old @active is some(index) and before.span_of(index) returns blank {
+    (if start.active is some(index) and before.span_of(index) returns blank {
       if blank == change.span and not blank.is_empty() { @document == before }
     })
       and every number, field in @document.fields {
@@ -167,9 +169,9 @@ pub fn Pad.apply(edit self, change: Change) -> List<Text> {
   }
 
   // Any other edit is made just where it is, with the rest of any label that it cuts into. The
-  // blanks that it doesn't touch stay linked.
+  // blanks that it doesn't touch stay linked, unless they're emptied and their passage has gone.
   claim if not goes_through
-      and (old self).is_outside_blank(target, change)
+      and start.is_outside_blank(target, change)
       and change.span.to <= before.text().size {
     is_overwritten(before, change, @document)
   }
@@ -185,8 +187,8 @@ pub fn Pad.apply(edit self, change: Change) -> List<Text> {
     @before_erasing
       == if not change.typed.is_empty() {
         none
-      } else if old @active == index {
-        old @before_erasing
+      } else if start.active == index {
+        start.before_erasing
       } else {
         before.field_at(index)?.value
       }
@@ -194,9 +196,9 @@ pub fn Pad.apply(edit self, change: Change) -> List<Text> {
 
   // Once it has gone right through, each copy that's left holds that text again.
   claim if goes_through
-      and old @active is some(index)
+      and start.active is some(index)
       and before.pieces[index].field() is some(number) {
-    @document.pieces.is_empty() or @document.fields[number].value == old @before_erasing
+    @document.pieces.is_empty() or @document.fields[number].value == start.before_erasing
   }
 
   // In a blank that was entered any other way, one press too many does nothing.
@@ -211,6 +213,7 @@ pub fn Pad.apply(edit self, change: Change) -> List<Text> {
     before.are_cuts_named(change.span, result)
   }
 
+  self = @past_emptied(change)
   if @target_of(change) is some(index) and index != @active {
     @active = index
     @before_erasing = @document.field_at(index)?.value
@@ -222,6 +225,53 @@ pub fn Pad.apply(edit self, change: Change) -> List<Text> {
   if @active is some(index) and @edit_blank(index, change) { return [] }
   prove @document == before
   @overwrite(change)
+}
+
+// Backspace or Delete takes with it the emptied copies that it runs over from outside.
+pub fn Pad.past_emptied(take self, change: Change) -> Pad {
+  spec before = old @document
+  spec caret = old @selection.from
+  claim if (old self).runs_over_emptied(change) {
+    result.active is none
+      and result.selection == old @selection
+      and result.document.fields == before.fields
+      and bytes_of(result.document.pieces, before.fields) == bytes_of(before.pieces, before.fields)
+      and result.document.owners() == before.owners()
+      and result.document.places()
+        == before.places().filter(it => it.from != caret or it.to != caret)
+  } else {
+    identical(result, old self)
+  }
+
+  if @runs_over_emptied(change) {
+    @document.remove_emptied_at(@selection.from)
+    @rest_at(@selection.from)
+  }
+
+  self
+}
+
+// Whether a change erases from a caret at an emptied copy, without starting in any blank.
+pub fn Pad.runs_over_emptied(self, change: Change) -> Bool {
+  claim if result { change.typed.is_empty() and @selection.is_empty() }
+
+  // Erasing that's in a blank stays there, even once the blank is empty.
+  claim if result and @active is some(index) and @document.span_of(index) returns blank {
+    is_inside = blank.is_empty() or (blank.holds(change.span) and not change.span.is_empty())
+    not is_inside and not @goes_through(change)
+  }
+
+  caret = @selection.from
+  if not (@selection.is_empty() and change.typed.is_empty()) { return false }
+  if change.span.from != caret and change.span.to != caret { return false }
+  if @active is some(index) {
+    blank = @document.span_of(index)
+    if blank.is_empty() or (blank.from < change.span.to and change.span.from < blank.to) {
+      return false
+    }
+  }
+
+  @document.has_emptied_at(caret)
 }
 
 // The blank that a change is offered to. An empty one doesn't let erasing into its neighbor.
@@ -290,7 +340,11 @@ fn Pad.remove_copy(edit self, erased: Span) -> List<Text> {
 // reports no edit for it. This stands in for that edit.
 pub fn Pad.erasure_past_end(self, is_backward: Bool) -> Change? {
   made = Change { span: Span.at(if is_backward { 0 } else { @document.text().size }), typed: "" }
-  if made.span == @selection and @goes_through(made) { made } else { none }
+  if made.span == @selection and (@goes_through(made) or @runs_over_emptied(made)) {
+    made
+  } else {
+    none
+  }
 }
 
 fn Pad.overwrite(edit self, change: Change) -> List<Text> {
@@ -308,11 +362,12 @@ fn Pad.overwrite(edit self, change: Change) -> List<Text> {
 }
 
 pub spec fn is_overwritten(before: Document, change: Change, after: Document) -> Bool {
-  Span { from, to } = before.with_whole_labels(change.span)
+  span = before.with_whole_labels(change.span)
+  Span { from, to } = span
   (was, now) = (bytes_of(before.pieces, before.fields), bytes_of(after.pieces, after.fields))
   now == was[..from] + change.typed.bytes + was[to..]
     and (now.is_empty()
-      or after.places() == edited(before.places(), from, to, change.typed.size, []))
+      or after.places() == edited(before.places_spared_by(span), from, to, change.typed.size, []))
 }
 
 // Enter at either end of a blank starts a line beside that one copy. Otherwise, a new paragraph

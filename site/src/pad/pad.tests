@@ -498,3 +498,26 @@ test "a passage whose last word runs into another's blank ends after that blank"
   pad.press("⇥!")
   expect pad.document.text() == "ab/aAnn Lee!-/Ann Lee"
 }
+
+// It reads "(Ann)", with an emptied copy on each side of the name, and the caret is in no blank.
+fn name_between_emptied(caret: Size) -> Pad {
+  pieces = [Piece.typed("("), copy_of(1), copy_of(0), copy_of(1), :typed(")")]
+  fields = [Field { label: "Name", value: "Ann" }, Field { label: "Title", value: "" }]
+  Pad { document: Document.made_of(pieces, fields), selection: Span.at(caret) }
+}
+
+test "erasing takes an emptied copy on its way into a filled one or out of it, but not within it" {
+  (caret, is_in_name, key, wanted) = each(
+    (4, false, "⌫", "(*An)"),
+    (1, false, "⌦", "(nn*)"),
+    (1, true, "⌫", "Ann*)"),
+    (4, true, "⌦", "(*Ann"),
+    (4, true, "⌫", "(*An*)"),
+    (1, true, "⌦", "(*nn*)"),
+  )
+  var pad = name_between_emptied(caret)
+  if is_in_name { pad.active = 2 }
+  pad.press(key)
+  pad.document.fill(pad.document.unfilled()[0], "*")
+  expect pad.document.text() == wanted
+}

@@ -1,8 +1,8 @@
 // Where each blank is in a draft's text. Claims use this to say what an edit does to the links.
 import ./pieces { Field, Piece, bytes_of, have_fields, keeps_text }
 
-// A stretch of the text, in bytes, and the field that it shows.
-pub spec data Place { field: Int, from: Int, to: Int }
+// A stretch of the text, in bytes, with the field that it shows and the passage that it's in.
+pub spec data Place { field: Int, passage: Int, from: Int, to: Int }
 
 // The blanks in order, if these pieces begin at `start`.
 pub spec fn places_of(pieces: [Piece], fields: [Field], start: Int) -> [Place] {
@@ -18,7 +18,7 @@ pub spec fn places_of(pieces: [Piece], fields: [Field], start: Int) -> [Place] {
   end = start + first.text(fields).size
   rest = places_of(pieces[1..], fields, end)
   if first is :blank(blank) {
-    [Place { field: blank.field, from: start, to: end }] + rest
+    [Place { field: blank.field, passage: blank.passage, from: start, to: end }] + rest
   } else {
     rest
   }

@@ -8,6 +8,7 @@ fn after(typed: Str) -> BrowserTab {
   tab = open_empty_draft()
   tab.store(:unsent, "snippets", saved_text([
     ("gr", `Dear {Name},`),
+    ("nn", `{Name} is in, {Name}.`),
     ("ty", `Thanks, {Name}`),
     ("two", `Dear {Name}, bye {Name}.`),
   ]))
@@ -59,4 +60,21 @@ test "Backspace takes the emptied copy that it runs over, and leaves the other" 
 
 test "a blank that's emptied from inside stays" {
   expect after("two A⌫⌫⌫Bo").value("Draft") == "Dear Bo, bye Bo."
+}
+
+test "Delete takes the emptied copy that it runs over, and one Undo brings it back" {
+  tab = after("two ⌫↖⌦⌦⌦⌦⌦⌦")
+  if each(false, true) {
+    tab.press("ctrl+z")
+    keys(tab, "⇥Ann")
+    expect tab.value("Draft") == "Dear Ann, bye Ann."
+  } else {
+    keys(tab, "⇥Ann")
+    expect tab.value("Draft") == " bye Ann."
+  }
+}
+
+test "at either end of the draft, the key takes the copy though it has no text to erase" {
+  (typed, wanted) = each(("nn ⌫⎋⌫⇥", " is in, Al."), ("nn ⌫↘⌫⌦⇤", "Al is in, "))
+  expect after("{typed}Al").value("Draft") == wanted
 }
