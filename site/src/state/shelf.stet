@@ -56,7 +56,15 @@ pub action delete(snippet: Snippet) {
     return toasts.show("“{name}” wasn’t deleted. {refusal.message()}", kind: :error)
   }
 
-  if await toasts.show_with_button("Deleted “{name}”.", "Restore") {
-    save(snippet) catch refusal { toasts.show(refusal.message(), kind: :error) }
+  // The notice has the only copy, so once Restore has been refused, it stays until it's closed.
+  var duration = 10s
+  while await toasts.show_with_button("Deleted “{name}”.", "Restore", duration: duration) {
+    save(snippet) catch refusal {
+      toasts.show(refusal.message(), kind: :error)
+      duration = 0s
+      continue
+    }
+
+    return
   }
 }
