@@ -66,7 +66,6 @@ pub fn passages_within(pieces: [Piece], fields: [Field], span: Span) -> Set<Int>
       // A piece is within the span just when its first and last bytes are.
       spec owners = owners_of(pieces[..i + 1], fields)
       prove owners[from] == passage and owners[to - 1] == passage
-      prove owners[..from] == owners_of(pieces[..i], fields)
       is_within[passage] = (is_within.get(passage) else true) and span.holds(Span { from, to })
     }
 

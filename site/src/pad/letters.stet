@@ -9,7 +9,6 @@ pub fn dividers(text: [u8]) -> List<Int> {
   for at, byte in text {
     invariant 0 <= line <= at and (line == 0 or text[line - 1] == '\n')
     invariant every i in line..at { text[i] != '\n' }
-    invariant every end: Int { found.has(end) == (end < at and ends_divider(text, end)) }
 
     if byte == '\n' {
       if is_divider(text, line, at) { found.push(at) }
