@@ -175,6 +175,8 @@ pub fn Document.overwrite(edit self, span: Span, typed: Str) {
       and @places() == edited((old self).places_spared_by(span), span.from, span.to, typed.size, [])
   }
 
+  claim if @text().is_empty() { @pieces.is_empty() }
+
   // What's left of a passage is still that passage's, and what's typed is in none.
   spec owners = (old self).owners()
   claim if span.to <= before.size {

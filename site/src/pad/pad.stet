@@ -366,8 +366,13 @@ pub spec fn is_overwritten(before: Document, change: Change, after: Document) ->
   Span { from, to } = span
   (was, now) = (bytes_of(before.pieces, before.fields), bytes_of(after.pieces, after.fields))
   now == was[..from] + change.typed.bytes + was[to..]
-    and (now.is_empty()
-      or after.places() == edited(before.places_spared_by(span), from, to, change.typed.size, []))
+    and after.owners()
+      == before.owners()[..from] + change.typed.bytes.map(_ => none) + before.owners()[to..]
+    and if now.is_empty() {
+      after.pieces.is_empty()
+    } else {
+      after.places() == edited(before.places_spared_by(span), from, to, change.typed.size, [])
+    }
 }
 
 // Enter at either end of a blank starts a line beside that one copy. Otherwise, a new paragraph
