@@ -8,9 +8,11 @@ pub fn snippet_of(name: Str, source: Str) -> Snippet {
   Snippet { abbreviation, title: "", parts: template.parse(source) }
 }
 
-pub fn library_of(entries: [(Str, Str)]) -> Library {
-  Library.from_snippets(entries.map(((name, source)) => snippet_of(name, source)))
+pub fn snippets_of(entries: [(Str, Str)]) -> List<Snippet> {
+  entries.map(((name, source)) => snippet_of(name, source))
 }
+
+pub fn library_of(entries: [(Str, Str)]) -> Library { Library.from_snippets(snippets_of(entries)) }
 
 pub fn copy_of(field: Size) -> Piece { :blank(BlankCopy { field }) }
 

@@ -1,32 +1,28 @@
 // What the keys do at a blank's edges.
 import test_tabs { BrowserTab, css, wait }
-import ./steps { keys, notices, open_empty_draft, saved_text }
+import ../helpers { snippets_of }
+import ./steps { after, keys, notices }
 
 with test_tabs
 
-fn after(typed: Str) -> BrowserTab {
-  tab = open_empty_draft()
-  tab.store(:unsent, "snippets", saved_text([
-    ("hi", `Dear {Name}, thanks {Name}`),
-    ("ad", `To {Address}. Again {Address}.`),
-    ("nn", `{Name} is in. Thanks, {Name}.`),
-    ("mix", `{Name}, {Day}, {Name}, {Day}, {Place}.`),
-    ("pick", `{Place: here | there}, yes {Place}.`),
-    ("two", `{Name}{Name}`),
-  ]))
-  keys(tab, typed)
-  tab
-}
+const snippets = snippets_of([
+  ("hi", `Dear {Name}, thanks {Name}`),
+  ("ad", `To {Address}. Again {Address}.`),
+  ("nn", `{Name} is in. Thanks, {Name}.`),
+  ("mix", `{Name}, {Day}, {Name}, {Day}, {Place}.`),
+  ("pick", `{Place: here | there}, yes {Place}.`),
+  ("two", `{Name}{Name}`),
+])
 
 test "a typo that's corrected from outside is corrected in every copy" {
-  tab = after("hi Annn{each("⎋", "⇥")}⌫")
+  tab = after(snippets, "hi Annn{each("⎋", "⇥")}⌫")
   expect tab.value("Draft") == "Dear Ann, thanks Ann"
   keys(tab, "a")
   expect tab.value("Draft") == "Dear Anna, thanks Anna"
 }
 
 test "Backspace goes right through a copy, and the other gets its text back" {
-  tab = after("hi Ann⇥.⌫⌫⌫⌫")
+  tab = after(snippets, "hi Ann⇥.⌫⌫⌫⌫")
   expect tab.value("Draft") == "Dear , thanks "
   keys(tab, "⌫")
   expect tab.value("Draft") == "Dear Ann, thanks "
@@ -35,7 +31,7 @@ test "Backspace goes right through a copy, and the other gets its text back" {
 }
 
 test "Delete goes right through a copy, and the other gets its text back" {
-  tab = after("hi Ann↖→→→→⌦⌦")
+  tab = after(snippets, "hi Ann↖→→→→⌦⌦")
   expect tab.value("Draft") == "Dearnn, thanks nn"
   keys(tab, "⌦⌦⌦")
   expect tab.value("Draft") == "Dear, thanks Ann"
@@ -47,7 +43,7 @@ test "erasing goes through a copy at either end of the draft, and is undone in o
     ("hi Ann⇥←←←←", "⌦⌦⌦⌦⌦⌦", "Dear Ann, thanks"),
     ("two Ann⇥", "⌫⌫⌫⌫", "Ann"),
   )
-  tab = after(start)
+  tab = after(snippets, start)
   whole = tab.value("Draft")
   keys(tab, erasing)
   expect tab.value("Draft") == left and tab.texts(css(".paper mark")) == ["Ann"]
@@ -56,14 +52,14 @@ test "erasing goes through a copy at either end of the draft, and is undone in o
 }
 
 test "erasing goes into a copy and through it a word at a time" {
-  tab = after("hi Ann Lee⇥«")
+  tab = after(snippets, "hi Ann Lee⇥«")
   expect tab.value("Draft") == "Dear Ann , thanks Ann "
   keys(tab, "««")
   expect tab.value("Draft") == "Dear Ann Lee, thanks "
 }
 
 test "a word that runs on past the copy takes it, and the other gets its text back" {
-  tab = after("hi Ann⎋ie↖→→→→⌦⌦»")
+  tab = after(snippets, "hi Ann⎋ie↖→→→→⌦⌦»")
   expect tab.value("Draft") == "Dear, thanks Ann"
 }
 
@@ -71,7 +67,7 @@ type Interruption = typing | arrows | idle_key | click | button | undo
 
 test "after any other key or click, one press too many does nothing" {
   interruption = each(Interruption.all)
-  tab = after("hi Ann⇥⌫")
+  tab = after(snippets, "hi Ann⇥⌫")
   match interruption {
     :typing => keys(tab, "x")
     :arrows => keys(tab, "←→")
@@ -92,7 +88,7 @@ test "after any other key or click, one press too many does nothing" {
 }
 
 test "the page says when a selection's edge unlinks a copy, and Undo links it again" {
-  tab = after("hi Ann⎋→⇠⇠⌫")
+  tab = after(snippets, "hi Ann⎋→⇠⇠⌫")
   expect tab.value("Draft") == "Dear An thanks Ann"
   expect tab.is_visible("A copy of Name is no longer linked.")
   tab.press("ctrl+z")
@@ -119,7 +115,7 @@ fn replace_stretch(tab: BrowserTab, back: Size, count: Size, replacement: Replac
 test "however a selection is replaced, the page names just the linked blanks that it cuts into" {
   set_time_limit(120s)
   replacement = each(Replacement.all)
-  tab = after("mix Ann⇥now⇥Ely⇥")
+  tab = after(snippets, "mix Ann⇥now⇥Ely⇥")
   cases: List<(Size, Size, List<Text>)> = [
     (0, 2, []),  // Part of Place, which has no other copy.
     (5, 5, []),  // All of a copy.
@@ -146,13 +142,13 @@ test "however a selection is replaced, the page names just the linked blanks tha
 }
 
 test "the page says so too when an erased word runs over a copy's edge" {
-  tab = after("hi Ann Lee⇥s«")
+  tab = after(snippets, "hi Ann Lee⇥s«")
   expect tab.value("Draft") == "Dear Ann Lee, thanks Ann "
   expect tab.is_visible("A copy of Name is no longer linked.")
 }
 
 test "Shift+Enter gives every copy a second line, and the hint names it" {
-  tab = after("ad 1 High St↵Leeds")
+  tab = after(snippets, "ad 1 High St↵Leeds")
   expect tab.value("Draft") == "To 1 High St\nLeeds. Again 1 High St\nLeeds."
   expect tab.texts(css(".hint p"))
     == ["Address in 2 places Tab next Esc step out Shift+Enter new line"]
@@ -162,7 +158,7 @@ test "Shift+Enter gives every copy a second line, and the hint names it" {
 
 test "Shift+Enter stays in a blank that has text, wherever the caret is in it" {
   (start, end) = each(("nn Al", "Thanks, "), ("nn Al⇥←", "Thanks, "), ("pick Al", "yes "))
-  tab = after(start)
+  tab = after(snippets, start)
   for broken in ["Al\nx", "A\nxl", "\nxAl"] {
     keys(tab, "↵x")
     text = tab.value("Draft")
@@ -173,7 +169,7 @@ test "Shift+Enter stays in a blank that has text, wherever the caret is in it" {
 
 test "anywhere else, Shift+Enter does what Enter does" {
   start = each("nn", "mix ", "mix ⌫", "mix Al⎋", "mix Al⇥⇤", "mix Al⇠", "pick ↓")
-  tab = after("{start}\nx")
+  tab = after(snippets, "{start}\nx")
   with_enter = tab.value("Draft")
   tab.click("New draft")
   keys(tab, "{start}↵x")
@@ -181,7 +177,7 @@ test "anywhere else, Shift+Enter does what Enter does" {
 }
 
 test "erasing into an unfilled copy takes its whole label" {
-  tab = after("hi ⇥⌫")
+  tab = after(snippets, "hi ⇥⌫")
   expect tab.value("Draft") == "Dear [Name], thanks "
   tab.click("Copy")
   expect notices(tab) == ["Copied, with 1 blank still to fill."]
@@ -190,10 +186,10 @@ test "erasing into an unfilled copy takes its whole label" {
 test "Escape steps out in front of a blank that starts the draft" {
   (typed, wanted) =
     each(("⎋Dear ", "Dear Ann is in. Thanks, Ann."), ("Dr ", "Dr Ann is in. Thanks, Dr Ann."))
-  expect after("nn Ann⇥↖{typed}").value("Draft") == wanted
+  expect after(snippets, "nn Ann⇥↖{typed}").value("Draft") == wanted
 }
 
 test "one Escape steps out in front of a choice, but only closes an emptied one's list" {
   (typed, wanted) = each(("↖", "Go [Place], yes [Place]."), ("⌫", "Go , yes Go ."))
-  expect after("pick {typed}⎋Go ").value("Draft") == wanted
+  expect after(snippets, "pick {typed}⎋Go ").value("Draft") == wanted
 }

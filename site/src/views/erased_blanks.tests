@@ -1,20 +1,16 @@
 // An emptied copy has no text to erase, but goes when the text around it does.
 import test_tabs { BrowserTab }
-import ./steps { keys, notices, open_empty_draft, saved_text }
+import ../helpers { snippets_of }
+import ./steps { after, keys, notices, open_empty_draft }
 
 with test_tabs
 
-fn after(typed: Str) -> BrowserTab {
-  tab = open_empty_draft()
-  tab.store(:unsent, "snippets", saved_text([
-    ("gr", `Dear {Name},`),
-    ("nn", `{Name} is in, {Name}.`),
-    ("ty", `Thanks, {Name}`),
-    ("two", `Dear {Name}, bye {Name}.`),
-  ]))
-  keys(tab, typed)
-  tab
-}
+const snippets = snippets_of([
+  ("gr", `Dear {Name},`),
+  ("nn", `{Name} is in, {Name}.`),
+  ("ty", `Thanks, {Name}`),
+  ("two", `Dear {Name}, bye {Name}.`),
+])
 
 fn erase_until(tab: BrowserTab, wanted: Str) {
   while tab.value("Draft").size > wanted.size { keys(tab, "⌫") }
@@ -47,23 +43,23 @@ test "nor are they counted, or filled after a reload" {
 }
 
 test "erasing a passage's text as a selection takes the emptied copy at its end" {
-  tab = after("Hello.\n\nty A⌫⎋{"⇠".repeat("Thanks, ".size)}⌫gr Bo")
+  tab = after(snippets, "Hello.\n\nty A⌫⎋{"⇠".repeat("Thanks, ".size)}⌫gr Bo")
   expect tab.value("Draft") == "Hello.\n\nDear Bo,"
 }
 
 test "Backspace takes the emptied copy that it runs over, and leaves the other" {
-  tab = after("two ⌫↘")
+  tab = after(snippets, "two ⌫↘")
   erase_until(tab, "Dear , bye")
   keys(tab, "⇤Ann")
   expect tab.value("Draft") == "Dear Ann, bye"
 }
 
 test "a blank that's emptied from inside stays" {
-  expect after("two A⌫⌫⌫Bo").value("Draft") == "Dear Bo, bye Bo."
+  expect after(snippets, "two A⌫⌫⌫Bo").value("Draft") == "Dear Bo, bye Bo."
 }
 
 test "Delete takes the emptied copy that it runs over, and one Undo brings it back" {
-  tab = after("two ⌫↖⌦⌦⌦⌦⌦⌦")
+  tab = after(snippets, "two ⌫↖⌦⌦⌦⌦⌦⌦")
   if each(false, true) {
     tab.press("ctrl+z")
     keys(tab, "⇥Ann")
@@ -76,5 +72,5 @@ test "Delete takes the emptied copy that it runs over, and one Undo brings it ba
 
 test "at either end of the draft, the key takes the copy though it has no text to erase" {
   (typed, wanted) = each(("nn ⌫⎋⌫⇥", " is in, Al."), ("nn ⌫↘⌫⌦⇤", "Al is in, "))
-  expect after("{typed}Al").value("Draft") == wanted
+  expect after(snippets, "{typed}Al").value("Draft") == wanted
 }

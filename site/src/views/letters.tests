@@ -1,27 +1,22 @@
 // Blanks that are shared across a letter.
 import test_tabs { BrowserTab, css, role, wait }
-import ../helpers { old_draft }
-import ./steps { click_mark, keys, notices, open_empty_draft, saved_text }
+import ../helpers { old_draft, snippets_of }
+import ./steps { after, click_mark, keys, notices }
 
 with test_tabs
 
-fn after(typed: Str) -> BrowserTab {
-  tab = open_empty_draft()
-  tab.store(:unsent, "snippets", saved_text([
-    ("gr", `Dear {Name},`),
-    ("bo", `Thanks, {Name}, for order {Order}.`),
-    ("cl", `Bye, {name}. Ref {Order}.`),
-    ("fin", "Bye, \{Name}.\n---"),
-    ("itm", `{+Item} for {Name} ({Item}).`),
-    ("tm", `At {Time: 10:00}.`),
-    ("alt", `Or {Time: noon | dusk}.`),
-  ]))
-  keys(tab, typed)
-  tab
-}
+const snippets = snippets_of([
+  ("gr", `Dear {Name},`),
+  ("bo", `Thanks, {Name}, for order {Order}.`),
+  ("cl", `Bye, {name}. Ref {Order}.`),
+  ("fin", "Bye, \{Name}.\n---"),
+  ("itm", `{+Item} for {Name} ({Item}).`),
+  ("tm", `At {Time: 10:00}.`),
+  ("alt", `Or {Time: noon | dusk}.`),
+])
 
 test "a name is typed once for a whole letter, and corrected once after a reload" {
-  tab = after("gr Ann⇥\nbo ")
+  tab = after(snippets, "gr Ann⇥\nbo ")
   expect tab.value("Draft") == "Dear Ann,\nThanks, Ann, for order [Order]."
   expect selected(tab) == (2, "[Order]")
   expect notices(tab) == ["Name was filled in from this letter."]
@@ -41,7 +36,7 @@ test "a name is typed once for a whole letter, and corrected once after a reload
 }
 
 test "Separate gives one passage its own name, which the next snippet joins" {
-  tab = after("gr Ann⇥\nbo A-1")
+  tab = after(snippets, "gr Ann⇥\nbo A-1")
   tab.resize(each(1024, 360), 740)
   expect not tab.is_visible("Separate")
   click_mark(tab, 1)
@@ -59,7 +54,7 @@ test "Separate gives one passage its own name, which the next snippet joins" {
 }
 
 test "the hint names Separate's shortcut, and one Undo links the blank back" {
-  tab = after("gr Ann⇥\nbo A-1{"←".repeat(17)}")
+  tab = after(snippets, "gr Ann⇥\nbo A-1{"←".repeat(17)}")
   expect tab.texts(css(".hint .separate kbd kbd")) == ["Ctrl", "Shift", "L"]
 
   // The second press has nothing to separate, and is no step to undo.
@@ -71,20 +66,20 @@ test "the hint names Separate's shortcut, and one Undo links the blank back" {
 }
 
 test "each line of an order has its own item, even after a reload" {
-  tab = after("gr Ann⇥\nitm Pen⇥\n")
+  tab = after(snippets, "gr Ann⇥\nitm Pen⇥\n")
   if each(false, true) { tab.reload() }
   keys(tab, "itm Ink")
   expect tab.value("Draft") == "Dear Ann,\nPen for Ann (Pen).\nInk for Ann (Ink)."
 }
 
 test "a greeting that's added above joins the name below" {
-  tab = after("bo Ann⇥A-1⇥↖\n↖gr ")
+  tab = after(snippets, "bo Ann⇥A-1⇥↖\n↖gr ")
   expect tab.value("Draft") == "Dear Ann, \nThanks, Ann, for order A-1."
 }
 
 test "a passage with no stop is named and typed after, however it's put in" {
   (how, key) = each(("gr\n", "\n"), ("gr⇥", ""), ("", ""))
-  tab = after("gr Ann⇥\n{how}")
+  tab = after(snippets, "gr Ann⇥\n{how}")
   if how.is_empty() { tab.click("Insert gr") }
   keys(tab, "x")
   expect tab.value("Draft") == "Dear Ann,\nDear Ann,{key}x"
@@ -92,7 +87,7 @@ test "a passage with no stop is named and typed after, however it's put in" {
 }
 
 test "a snippet's options are added to the letter's blank, and undone with it" {
-  tab = after("tm ⇥\nalt ")
+  tab = after(snippets, "tm ⇥\nalt ")
   expect tab.value("Draft") == "At 10:00.\nOr 10:00. "
   keys(tab, each("⇤", "←←←"))
   expect tab.texts(role(:option)) == ["noon", "dusk"]
@@ -106,11 +101,11 @@ test "a snippet's options are added to the letter's blank, and undone with it" {
 }
 
 test "a snippet's first value gives way to the letter's text" {
-  expect after("alt ⇥\ntm ").value("Draft") == "Or noon.\nAt noon. "
+  expect after(snippets, "alt ⇥\ntm ").value("Draft") == "Or noon.\nAt noon. "
 }
 
 test "a draft from the last release opens with its links, and can be joined" {
-  tab = after("")
+  tab = after(snippets, "")
   tab.store_file("drafts/old", old_draft.bytes)
   tab.reload()
   keys(tab, "↘\ngr ←←←y")
@@ -119,7 +114,7 @@ test "a draft from the last release opens with its links, and can be joined" {
 }
 
 test "an unfilled blank is joined, counts once, and has a stop in each passage" {
-  tab = after("gr ⇥\nbo ")
+  tab = after(snippets, "gr ⇥\nbo ")
   expect tab.value("Draft") == "Dear [Name],\nThanks, [Name], for order [Order]."
   expect tab.is_visible("2 blanks to fill") and notices(tab) == []
   expect selected(tab) == (1, "[Name]")
@@ -140,29 +135,30 @@ fn selected(tab: BrowserTab) -> (Int, Text)? {
 }
 
 test "Copy counts a blank that's in two passages once" {
-  tab = after("gr ⇥\nbo ")
+  tab = after(snippets, "gr ⇥\nbo ")
   tab.click("Copy")
   expect notices(tab) == ["Copied, with 2 blanks still to fill."]
 }
 
 test "a line of hyphens starts a new letter, and erasing it links nothing" {
-  tab = after("gr Ann⇥\n---\ngr Bob")
+  tab = after(snippets, "gr Ann⇥\n---\ngr Bob")
   expect tab.value("Draft") == "Dear Ann,\n---\nDear Bob,"
   keys(tab, "⇥{"←".repeat(10)}⌫⌫⌫←←o")
   expect tab.value("Draft") == "Dear Anno,\n\nDear Bob,"
 }
 
 test "the Space that sets off a sign-off doesn't undo its dividing line" {
-  expect after("gr Ann⇥\nfin \ngr ").value("Draft") == "Dear Ann,\nBye, Ann.\n--- \nDear [Name],"
+  expect after(snippets, "gr Ann⇥\nfin \ngr ").value("Draft")
+    == "Dear Ann,\nBye, Ann.\n--- \nDear [Name],"
 }
 
 test "a line divides with spaces around its hyphens, but not between them or with other text" {
   (line, end) = each(("  ---  ", "Dear [Name],"), ("- - -", "Dear Ann, "), ("--- x", "Dear Ann, "))
-  expect after("gr Ann⇥\n{line}\ngr ").value("Draft") == "Dear Ann,\n{line}\n{end}"
+  expect after(snippets, "gr Ann⇥\n{line}\ngr ").value("Draft") == "Dear Ann,\n{line}\n{end}"
 }
 
 test "a blank that has no copy left in the letter isn't joined" {
-  tab = after("gr Ann⇥\n---\ngr Bob⇥{"⇠".repeat(9)}")
+  tab = after(snippets, "gr Ann⇥\n---\ngr Bob⇥{"⇠".repeat(9)}")
   if each(true, false) { keys(tab, "⌫cl ") } else { tab.click("Insert cl") }
   expect tab.value("Draft") == "Dear Ann,\n---\nBye, [name]. Ref [Order]."
 }

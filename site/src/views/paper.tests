@@ -1,5 +1,7 @@
 import test_tabs { BoundingBox, BrowserTab, css, role, wait }
-import ./steps { keys, open_empty_draft, open_snippets, signature, write_snippet }
+import ./steps {
+  click_mark, keys, marks, open_empty_draft, open_snippets, point_at_mark, signature, write_snippet,
+}
 
 with test_tabs
 
@@ -44,25 +46,17 @@ test "pasted text doesn't expand, and an emoji doesn't shift the blanks" {
 test "a click on any copy of a name edits them all" {
   tab = open_empty_draft()
   keys(tab, "inv Ann⇥1⇥2⇥")
-  (pad, name) = (tab.bounding_box("Draft"), tab.bounding_boxes(css(".paper mark", text: "Ann"))[1])
-  tab.point_at("Draft", name.x - pad.x + 10.0, name.y - pad.y + 10.0)
+  point_at_mark(tab, tab.bounding_boxes(css(".paper mark", text: "Ann"))[1], 10.0)
   tab.double_click("Draft")
   keys(tab, "Bo")
   expect tab.texts(css(".paper mark")) == ["Bo", "1", "2", "March 15, 2027", "1", "Bo"]
-}
-
-fn click_end_of_first_blank(tab: BrowserTab) {
-  (pad, blank) = (tab.bounding_box("Draft"), tab.bounding_boxes(css(".paper mark"))[0])
-  tab.point_at("Draft", blank.x + blank.width - pad.x - 2.0, blank.y - pad.y + 10.0)
-  tab.pointer_down()
-  tab.pointer_up()
 }
 
 test "a click on the end of a blank goes into it, whatever came before" {
   earlier = each("", "⎋", "⇥", "←", "\n⌫", "⎋x⌫")
   tab = open_empty_draft()
   keys(tab, "inv Ann{earlier}")
-  click_end_of_first_blank(tab)
+  click_mark(tab, 0, x: marks(tab)[0].width - 2.0)
   keys(tab, "a")
   expect tab.texts(css(".paper .linked")) == ["Anna", "Anna"]
 }
@@ -73,12 +67,11 @@ fn drag_blank(tab: BrowserTab, to: BoundingBox) {
 }
 
 fn drag_selection(tab: BrowserTab, from: BoundingBox, to: BoundingBox) {
-  pad = tab.bounding_box("Draft")
-  tab.point_at("Draft", from.x - pad.x + 8.0, from.y - pad.y + 10.0)
+  point_at_mark(tab, from, 8.0)
   tab.pointer_down()
   wait(1s)
-  tab.point_at("Draft", from.x - pad.x + 18.0, from.y - pad.y + 20.0)
-  for x in [2.0, 1.0] { tab.point_at("Draft", to.x - pad.x + x, to.y - pad.y + 10.0) }
+  point_at_mark(tab, from, 18.0, y: 20.0)
+  for x in [2.0, 1.0] { point_at_mark(tab, to, x) }
   tab.pointer_up()
 }
 
@@ -108,7 +101,7 @@ test "a drag from any blank to any other changes the copies of both" {
 test "text that's dragged across a label's edge takes the label, and lands where it's dropped" {
   tab = open_empty_draft()
   keys(tab, "inv ⇥1⇥$40↖→→→→→→→⇠⇠⇠⇠⇠")
-  [from, _, to, ..] = tab.bounding_boxes(css(".paper mark")) else panic("inv has more blanks")
+  [from, _, to, ..] = marks(tab) else panic("inv has more blanks")
   drag_selection(tab, from, to)
   expect tab.value("Draft").starts_with("De,\n\nInvoice 1 for ar [N$40 is")
 }

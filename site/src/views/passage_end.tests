@@ -1,8 +1,11 @@
 // Where Tab and a picked snippet land, once a passage has been reworded.
 import test_tabs { BrowserTab }
-import ./steps { click_mark, keys, open_empty_draft, saved_text, signature }
+import ../helpers { snippets_of }
+import ./steps { after, click_mark, keys, open_empty_draft, signature }
 
 with test_tabs
+
+const farewell = snippets_of([("p", `Hi {N}, see you soon`)])
 
 // Puts `typed` in the place of `count` characters, which end where `before` starts.
 fn reword(tab: BrowserTab, before: Str, count: Size, typed: Str) {
@@ -30,15 +33,8 @@ test "a picked snippet comes after the signature, and not inside a word that was
   )
 }
 
-fn with_farewell() -> BrowserTab {
-  tab = open_empty_draft()
-  tab.store(:unsent, "snippets", saved_text([("p", `Hi {N}, see you soon`)]))
-  keys(tab, "p ↘")
-  tab
-}
-
 test "a reworded passage has its end after a reload, and what's typed behind it stays out" {
-  tab = with_farewell()
+  tab = after(farewell, "p ↘")
   keys(tab, "\nMore.")
   reword(tab, " soon", "you".size, "them")
   tab.reload()
@@ -48,7 +44,7 @@ test "a reworded passage has its end after a reload, and what's typed behind it 
 }
 
 test "a passage that ends in the middle of a word ends after the word" {
-  tab = with_farewell()
+  tab = after(farewell, "p ↘")
   keys(tab, "er today")
   click_mark(tab, 0)
   keys(tab, "Al⇥!")

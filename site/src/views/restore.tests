@@ -1,7 +1,8 @@
 // Restoring a deleted snippet, when that may be refused.
 import random
 import test_tabs { BrowserTab, css, wait }
-import ./steps { keys, notices, open_snippets, saved_text }
+import ../helpers { snippets_of }
+import ./steps { keys, notices, open_snippets, store_snippets }
 
 with test_tabs
 
@@ -29,7 +30,7 @@ fn wait_a_minute(tab: BrowserTab) {
 
 test "a Restore that's refused says why, and can be pressed again a minute later" {
   tab = open_snippets()
-  tab.store(:unsent, "snippets", saved_text([("aa", "one"), ("bb", `two {>aa}`)]))
+  store_snippets(tab, snippets_of([("aa", "one"), ("bb", `two {>aa}`)]))
   tab.click("Delete bb")
   tab.click("Delete aa")
   restore(tab, "bb")
@@ -54,7 +55,7 @@ test "whatever refuses a Restore, it stays on offer until it succeeds or its not
   var rng = random.new(1), refusals = Set<Text>()
   choices = [Step.restore_bb, :restore_bb, :rename].list() + Step.all
   for _ in 0..24 {
-    tab.store(:unsent, "snippets", saved_text([("aa", "one"), ("bb", `two {>aa}`), ("cc", "3")]))
+    store_snippets(tab, snippets_of([("aa", "one"), ("bb", `two {>aa}`), ("cc", "3")]))
     tab.click("Delete bb")
     tab.click("Delete aa")
     var offers: List<Text> = ["aa", "bb"], restored = List<Text>(), third = "cc", is_refused = false

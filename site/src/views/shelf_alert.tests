@@ -1,5 +1,6 @@
 import test_tabs { css }
-import ./steps { keys, open_snippets, saved_text, signature, write_snippet }
+import ../helpers { snippets_of }
+import ./steps { keys, open_snippets, saved_text, signature, store_snippets, write_snippet }
 
 with test_tabs
 
@@ -8,17 +9,17 @@ const not_saving = "This browser isn’t saving your snippets. Export them to ke
 
 test "saved snippets are read, with no alert" {
   tab = open_snippets()
-  tab.store(:unsent, "snippets", saved_text([("b", "x"), ("a", `{>b}`)]))
+  store_snippets(tab, snippets_of([("b", "x"), ("a", `{>b}`)]))
   tab.reload()
   expect tab.texts(css("aside code")) == ["a", "b"] and tab.count(css(".alert")) == 0
 }
 
 test "saved snippets that are damaged, or break a rule, are reported and set aside" {
   damaged = each(
-    saved_text([("a", "x")]).trim_suffix("}"),
-    saved_text([("b", `{>a}`), ("a", `{>b}`)]),
-    saved_text([("a", "x"), ("a", "y")]),
-    saved_text([("a", `{>gone}`)]),
+    saved_text(snippets_of([("a", "x")])).trim_suffix("}"),
+    saved_text(snippets_of([("b", `{>a}`), ("a", `{>b}`)])),
+    saved_text(snippets_of([("a", "x"), ("a", "y")])),
+    saved_text(snippets_of([("a", `{>gone}`)])),
   )
   tab = open_snippets()
   tab.store(:unsent, "snippets", damaged)

@@ -1,7 +1,7 @@
 // Steps that the page tests share.
 import json
-import test_tabs { BrowserTab, css, open_blank_tab }
-import ../helpers { snippet_of }
+import test_tabs { BoundingBox, BrowserTab, css, open_blank_tab }
+import ../snippets/snippet { Snippet }
 
 pub const signature = "Kind regards,\nMaya Lindqvist\nCustomer Care, Alder & Finch"
 
@@ -18,11 +18,20 @@ pub fn open_snippets() -> BrowserTab {
   tab
 }
 
-// These snippets, as the browser keeps them.
-pub fn saved_text(entries: [(Str, Str)]) -> Text {
-  snippets = entries.map(((name, source)) => snippet_of(name, source))
-  "\{\"snippets\":{json.encode(snippets)}}"
+// A new draft, after these keys have been pressed with just these snippets saved.
+pub fn after(snippets: [Snippet], typed: Str) -> BrowserTab {
+  tab = open_empty_draft()
+  store_snippets(tab, snippets)
+  keys(tab, typed)
+  tab
 }
+
+pub fn store_snippets(tab: BrowserTab, snippets: [Snippet]) {
+  tab.store(:unsent, "snippets", saved_text(snippets))
+}
+
+// These snippets, as the browser keeps them.
+pub fn saved_text(snippets: [Snippet]) -> Text { "\{\"snippets\":{json.encode(snippets)}}" }
 
 pub fn write_snippet(tab: BrowserTab, abbreviation: Str, source: Str) {
   tab.click("New snippet")
@@ -35,9 +44,18 @@ pub fn notices(tab: BrowserTab) -> List<Text> {
   tab.texts(css("[data-kind]")).map(text => "{text.trim_suffix(" ×")}").reversed()
 }
 
-pub fn click_mark(tab: BrowserTab, index: Int) {
-  (pad, mark) = (tab.bounding_box("Draft"), tab.bounding_boxes(css(".paper mark"))[index])
-  tab.point_at("Draft", mark.x - pad.x + 12.0, mark.y - pad.y + 10.0)
+// Where the draft's blanks are drawn, in order.
+pub fn marks(tab: BrowserTab) -> List<BoundingBox> { tab.bounding_boxes(css(".paper mark")) }
+
+// Points `x` pixels right of a mark's corner, and `y` below. The textarea covers the marks, so it
+// has to be the target.
+pub fn point_at_mark(tab: BrowserTab, mark: BoundingBox, x: F64, y: F64 = 10.0) {
+  pad = tab.bounding_box("Draft")
+  tab.point_at("Draft", mark.x - pad.x + x, mark.y - pad.y + y)
+}
+
+pub fn click_mark(tab: BrowserTab, index: Int, x: F64 = 12.0) {
+  point_at_mark(tab, marks(tab)[index], x)
   tab.pointer_down()
   tab.pointer_up()
 }
