@@ -1,3 +1,5 @@
+import ./pad/document { Document }
+import ./pad/passage
 import ./pad/pieces { BlankCopy, Piece }
 import ./snippets/library { Library }
 import ./snippets/snippet { Abbreviation, Snippet }
@@ -13,6 +15,11 @@ pub fn snippets_of(entries: [(Str, Str)]) -> List<Snippet> {
 }
 
 pub fn library_of(entries: [(Str, Str)]) -> Library { Library.from_snippets(snippets_of(entries)) }
+
+// What a snippet's text expands to, with `date` for each of its dates.
+pub fn passage_of(source: Str, date: Str = "1 May") -> Document {
+  passage.expand(template.parse(source), Library(), _ => date)
+}
 
 pub fn copy_of(field: Size) -> Piece { :blank(BlankCopy { field }) }
 

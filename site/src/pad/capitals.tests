@@ -1,22 +1,18 @@
-import ../helpers { library_of }
-import ../snippets/library { Library, Refusal }
-import ../snippets/template
+import ../helpers { library_of, passage_of }
+import ../snippets/library { Refusal }
 import ./pad { Pad }
-import ./passage
 
-fn passage_of(source: Str) -> Document {
-  passage.expand(template.parse(source), Library(), _ => "lundi")
-}
+const small_date = "lundi"
 
 // Expands `source` between two other passages, as if its abbreviation and a space had been typed.
 fn expanded(above: Str, source: Str, below: Str, adds_capital: Bool) -> Pad {
   var document = Document()
-  _ = document.insert(Span.at(0), passage_of(above))
+  _ = document.insert(Span.at(0), passage_of(above, date: small_date))
   from = document.text().size
   document.overwrite(Span.at(from), "Ab ")
-  _ = document.insert(Span.at(from + 3), passage_of(below))
+  _ = document.insert(Span.at(from + 3), passage_of(below, date: small_date))
   var pad = Pad { document, selection: Span.at(from + 3) }
-  _ = pad.expand(Span { from, to: from + 2 }, passage_of(source), adds_capital)
+  _ = pad.expand(Span { from, to: from + 2 }, passage_of(source, date: small_date), adds_capital)
   pad
 }
 

@@ -1,11 +1,9 @@
 // Compares which emptied copies are left with a plain model, written from the rules' words.
-import ../snippets/library { Library }
-import ../snippets/template
+import ../helpers { passage_of }
 import ../span { Span }
 import ./change { Change }
 import ./document { Document }
 import ./pad { Pad }
-import ./passage
 
 // Every copy is of one blank, so filling any of them shows where they all are.
 table Bit | source: Str | text: Str | filled: Str {
@@ -27,10 +25,6 @@ type Step =
 type Steps = List<Step> where it.size <= 10
 
 data Cell { bit: Bit, passage: Int? }
-
-fn passage_of(source: Str) -> Document {
-  passage.expand(template.parse(source), Library(), _ => "")
-}
 
 fn text_of(cells: [Cell]) -> Text { cells.map(cell => cell.bit.text).join("") }
 

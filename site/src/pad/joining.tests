@@ -1,10 +1,4 @@
-import ../helpers { library_of }
-import ../snippets/template
-import ./passage
-
-fn passage_of(source: Str) -> Document {
-  passage.expand(template.parse(source), library_of([]), _ => "1 May")
-}
+import ../helpers { passage_of }
 
 // Each stretch has blanks of its own, as it would if a line had once divided them.
 fn draft_of(stretches: [Str]) -> Document {

@@ -1,12 +1,10 @@
 // Compares where passages end with a plain model, in which each character knows who wrote it.
 import json
-import ../snippets/library { Library }
-import ../snippets/template
+import ../helpers { passage_of }
 import ../span { Span }
 import ./document { Document }
 import ./draft { Draft }
 import ./pad { Pad }
-import ./passage
 
 table Bit | source: Str | text: Str {
   letter  | "a"         | "a"
@@ -22,10 +20,6 @@ data Edit { at: Position, replaced: Length, bits: Bits, is_snippet: Bool }
 type Edits = List<Edit> where it.size <= 8
 
 data Cell { bit: Bit, passage: Int? }
-
-fn passage_of(source: Str) -> Document {
-  passage.expand(template.parse(source), Library(), _ => "")
-}
 
 fn end_of(cells: [Cell], passage: Int?) -> Int {
   var end = 1 + (cells.find_last_where(it => it.passage == passage) else panic("it has a blank"))

@@ -1,11 +1,9 @@
 // Compares joining, separating and Tab's stops with a plain model, written from the rules' words.
 import json
-import ../snippets/library { Library }
-import ../snippets/template
+import ../helpers { passage_of }
 import ../span { Span }
 import ./document { Document }
 import ./draft { Draft }
-import ./passage
 
 // A blank is in angle brackets, so that even an emptied one has a stretch that can be replaced.
 table Bit | source: Str       | label: Str | options: Str {
@@ -126,9 +124,9 @@ test "blanks are joined, separated and stopped at as in a plain model" (steps: S
       :put(position, replaced, bits) => {
         from = position % (model.cells.size + 1)
         to = if replaced { min(from + 2, model.cells.size) } else { from }
-        parts = template.parse(bits.map(bit => bit.source).join(""))
+        added = passage_of(bits.map(bit => bit.source).join(""))
         span = Span { from: model.text(from).size, to: model.text(to).size }
-        _ = document.insert(span, passage.expand(parts, Library(), _ => "1 May"))
+        _ = document.insert(span, added)
         model.put(from, to, bits, number)
       }
       :fill(position, value) => {
