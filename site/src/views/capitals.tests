@@ -13,6 +13,7 @@ const snippets = starter_library.snippets + snippets_of([
   ("éta", "état du dossier"),
   ("hrs", "24 hours at most."),
   ("wh", `{When: tomorrow} suits me.`),
+  ("su", `see you {When}.`),
   ("who", `{person} will call.`),
   ("us", "our team"),
   ("Us", "the two of us"),
@@ -80,6 +81,10 @@ test "a blank that has another copy gets no capital, and stays linked" {
   expect tab.value("Draft") == wanted
   keys(tab, "⇤noon")
   expect tab.value("Draft") == wanted.replace("tomorrow", "noon")
+}
+
+test "a blank that took the capital keeps it in the copies that join it later" {
+  expect after(snippets, "Wh ⇥ su ").value("Draft") == "Tomorrow suits me. see you Tomorrow. "
 }
 
 test "the saved snippet doesn't change, and picking it is as before" {

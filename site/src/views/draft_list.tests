@@ -1,7 +1,7 @@
 import json
 import test_tabs { css, open_tab, wait }
 import ../pad/document { Document }
-import ./steps { keys, open_empty_draft }
+import ./steps { keys, open_empty_draft, write_snippet }
 
 with test_tabs
 
@@ -38,6 +38,20 @@ test "deleting a draft can be undone" {
   expect tab.value("Draft") == "" and tab.count(css(".drafts li")) == 0
   tab.click("Restore")
   tab.reload()
+  expect tab.value("Draft") == "Keep me"
+}
+
+test "a draft can be restored while the snippet editor is open, and the editor keeps its text" {
+  tab = open_empty_draft()
+  keys(tab, "Keep me")
+  tab.click("Delete draft")
+  tab.click("Snippets")
+  write_snippet(tab, "", "Half")
+  tab.click("Restore")
+  expect tab.value("Text") == "Half"
+  tab.click("Cancel")
+  tab.click("Discard")
+  tab.click("Write")
   expect tab.value("Draft") == "Keep me"
 }
 

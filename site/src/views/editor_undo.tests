@@ -1,7 +1,7 @@
 // Undo and Redo in the snippet editor, and the draft that's behind it.
 import random
 import test_tabs { BrowserTab, css }
-import ./steps { keys, open_empty_draft }
+import ./steps { keys, open_empty_draft, open_snippets }
 
 with test_tabs
 
@@ -40,6 +40,40 @@ test "Undo stops at the editor's first step, and the pad keeps its own" {
   tab.click("Cancel")
   tab.press_in("Draft", "ctrl+z")
   expect tab.value("Draft") == "Thanks for your order. We will ship it on "
+}
+
+test "Undo goes back 300 steps, in the pad and in the editor" {
+  set_time_limit(240s)
+  field = each("Draft", "Text")
+  tab = open_empty_draft()
+  if field == "Text" {
+    tab.click("Snippets")
+    tab.click("New snippet")
+    tab.focus("Text")
+  }
+
+  keys(tab, "a ".repeat(302))
+  for _ in 0..302 { tab.press("ctrl+z") }
+  expect tab.value(field) == "a a "
+}
+
+test "opening a snippet or a draft clears its Undo, even if it's the draft that's open" {
+  tab = open_snippets()
+  tab.click("Edit sig")
+  tab.type("Title", "Mine")
+  tab.click("Save snippet")
+  tab.click("Edit sig")
+  tab.press("ctrl+z")
+  expect tab.value("Title") == "Mine"
+
+  tab.click("Cancel")
+  tab.click("Write")
+  tab.focus("Draft")
+  keys(tab, "A long letter.")
+  tab.click("Open A long letter.")
+  expect tab.is_disabled("Undo")
+  tab.press("ctrl+z")
+  expect tab.value("Draft") == "A long letter."
 }
 
 table Control  | label: Str {

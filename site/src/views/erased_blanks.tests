@@ -58,6 +58,17 @@ test "a blank that's emptied from inside stays" {
   expect after(snippets, "two A⌫⌫⌫Bo").value("Draft") == "Dear Bo, bye Bo."
 }
 
+test "one that's emptied by cutting stays too, and is still to fill" {
+  tab = after(snippets, "two Ann⇥⇤")
+  tab.press("ctrl+x")
+  expect tab.value("Draft") == "Dear , bye ."
+  tab.click("Copy")
+  expect notices(tab) == ["Copied, with 1 blank still to fill."]
+  tab.focus("Draft")
+  keys(tab, "Bo")
+  expect tab.value("Draft") == "Dear Bo, bye Bo."
+}
+
 test "Delete takes the emptied copy that it runs over, and one Undo brings it back" {
   tab = after(snippets, "two ⌫↖⌦⌦⌦⌦⌦⌦")
   if each(false, true) {

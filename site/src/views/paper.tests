@@ -1,6 +1,8 @@
 import test_tabs { BoundingBox, BrowserTab, css, role, wait }
+import ../helpers { snippets_of }
 import ./steps {
-  click_mark, keys, marks, open_empty_draft, open_snippets, point_at_mark, signature, write_snippet,
+  after, click_mark, keys, marks, open_empty_draft, open_snippets, point_at_mark, signature,
+  write_snippet,
 }
 
 with test_tabs
@@ -182,6 +184,12 @@ test "Tab takes a choice's first option, unless other words have been typed" {
   keys(tab, "ooo {typed}⇥")
   expect tab.texts(css(".paper mark"))[0] == expected
   expect tab.texts(css(".paper .active")) == ["[Colleague]"]
+}
+
+test "Enter takes a choice's first option too, and Tab skips it once Escape has closed the list" {
+  (typed, wanted) = each(("\n", "here at noon."), ("⎋⇥", "[Place] at noon."))
+  tab = after(snippets_of([("pk", `{Place: here | there} at {Time}.`)]), "pk {typed}noon")
+  expect tab.value("Draft") == wanted
 }
 
 test "a choice's list shows only while the pad has the focus" {

@@ -5,7 +5,7 @@ import ./steps { after, click_mark, keys, open_empty_draft, signature }
 
 with test_tabs
 
-const farewell = snippets_of([("p", `Hi {N}, see you soon`)])
+const snippets = snippets_of([("p", `Hi {N}, see you soon`), ("two", `Dear {Name}, bye {Name}.`)])
 
 // Puts `typed` in the place of `count` characters, which end where `before` starts.
 fn reword(tab: BrowserTab, before: Str, count: Size, typed: Str) {
@@ -34,7 +34,7 @@ test "a picked snippet comes after the signature, and not inside a word that was
 }
 
 test "a reworded passage has its end after a reload, and what's typed behind it stays out" {
-  tab = after(farewell, "p ↘")
+  tab = after(snippets, "p ↘")
   keys(tab, "\nMore.")
   reword(tab, " soon", "you".size, "them")
   tab.reload()
@@ -44,9 +44,14 @@ test "a reworded passage has its end after a reload, and what's typed behind it 
 }
 
 test "a passage that ends in the middle of a word ends after the word" {
-  tab = after(farewell, "p ↘")
+  tab = after(snippets, "p ↘")
   keys(tab, "er today")
   click_mark(tab, 0)
   keys(tab, "Al⇥!")
   expect tab.value("Draft") == "Hi Al, see you sooner! today"
+}
+
+test "a passage that ends in a stop doesn't run on into the word that's typed behind it" {
+  tab = after(snippets, "two Ann⇥PS⇤⇥!")
+  expect tab.value("Draft") == "Dear Ann, bye Ann.!PS"
 }

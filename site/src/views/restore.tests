@@ -45,6 +45,16 @@ test "a Restore that's refused says why, and can be pressed again a minute later
   expect tab.value("Draft") == "two one"
 }
 
+test "full storage doesn't refuse a Restore, and the page says that it isn't saving" {
+  tab = open_snippets()
+  tab.click("Delete lmk")
+  tab.set_storage_full(true)
+  restore(tab, "lmk")
+  expect tab.texts(css("article code")) == ["inv", "lmk", "mtg", "ooo", "sig"]
+  expect not tab.is_visible("Restore")
+  expect tab.is_visible("This browser isn’t saving your snippets. Export them to keep them.")
+}
+
 type Step = restore_bb | restore_aa | close | wait | rename
 
 // `bb` includes `aa`, and a third snippet goes by `cc` or takes the name `bb`. A page is slow to
