@@ -16,7 +16,7 @@ pub fn capitalize(edit document: Document, span: Span, first_new: Int) {
 
   // A label isn't the passage's text, and a blank's other copies would have to change too.
   if document.pieces[index].field() is some(number) {
-    if document.fields[number].value is none { return }
+    if document.state_at(index) == :unfilled { return }
     if number < first_new or document.link_count(index) > 1 { return }
   }
 

@@ -7,8 +7,8 @@ import ./joining
 import ./links { is_arrival }
 import ./old_drafts { DocumentV2 }
 import ./pieces {
-  BlankCopy, Field, Piece, bytes_of, have_fields, keeps_text, one_piece_changes, owners_of, splice,
-  text_of,
+  BlankCopy, BlankState, Field, Piece, bytes_of, have_fields, keeps_text, one_piece_changes,
+  owners_of, splice, text_of,
 }
 import ./places { Place, edited, places_of }
 
@@ -78,6 +78,8 @@ pub fn Document.field_at(self, index: Int) -> read Field? {
   @fields.get(try piece.field())
 }
 
+pub fn Document.state_at(self, index: Int) -> BlankState? { @pieces.get(index)?.state(@fields) }
+
 // Fills in a blank, and with it all that are linked to it.
 pub fn Document.fill(edit self, index: Int, value: Str) {
   require 0 <= index < @pieces.size
@@ -126,7 +128,7 @@ pub fn Document.respell(edit self, index: Int, text: Str) {
 }
 
 pub fn Document.has_emptied_at(self, offset: Size) -> Bool {
-  @pieces_holding(Span.at(offset)).any(index => @field_at(index)?.value == "")
+  @pieces_holding(Span.at(offset)).any(index => @state_at(index) == :emptied)
 }
 
 // Removes the emptied copies that are at an offset.
@@ -306,7 +308,7 @@ pub fn Document.stops(self) -> List<Int> {
     if piece is :blank(blank)
         and seen.add((blank.field, blank.passage))
         and not @fields[blank.field].is_date
-        and not (blank.arrived_filled and @fields[blank.field].has_text()) {
+        and not (blank.arrived_filled and @fields[blank.field].state() == :filled) {
       stops.push(index)
     }
   }
@@ -322,14 +324,14 @@ pub spec fn Document.is_stop(self, index: Int) -> Bool {
     and not @pieces[..index].any(it => it.field() == blank.field and it.passage() == blank.passage)
 }
 
-// The stops that are still to fill.
-pub fn Document.unfilled(self) -> List<Int> {
-  @stops().filter(index => (@field_at(index)?.value else "").is_empty())
+// The stops that are unfilled or emptied.
+pub fn Document.stops_to_fill(self) -> List<Int> {
+  @stops().filter(index => @state_at(index) != :filled)
 }
 
 // A blank counts once, however many passages it's in.
 pub fn Document.count_to_fill(self) -> Int {
-  Set.of(@unfilled().map(index => @pieces[index].field())).size
+  Set.of(@stops_to_fill().map(index => @pieces[index].field())).size
 }
 
 // Whether there's any blank but a date, even if Tab has no stop for it.
@@ -427,7 +429,7 @@ pub fn Document.filled_blank_around(self, span: Span) -> Int? {
 
   proof starts_are_in_order(self)
   if span.is_empty() { return none }
-  @pieces_holding(span).first_where(index => @field_at(index)?.value is not none)
+  @pieces_holding(span).first_where(index => @state_at(index) == :filled)
 }
 
 fn Document.blank_across(self, offset: Size) -> Int? {
@@ -473,7 +475,7 @@ pub fn Document.with_whole_labels(self, span: Span) -> Span {
 
 fn Document.label_across(self, offset: Size) -> Span? {
   index = try @blank_across(offset)
-  if @field_at(index)?.value is none { @span_of(index) } else { none }
+  if @state_at(index) == :unfilled { @span_of(index) } else { none }
 }
 
 // The names of the linked blanks that would leave part of a copy behind, if a span were replaced.

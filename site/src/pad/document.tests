@@ -16,7 +16,16 @@ test "a name that's typed once appears everywhere" {
   expect document.stops() == [1, 3] and document.link_count(1) == 2
   document.fill(5, "Zoë")
   expect document.text() == "Hi Zoë, [Day]. Bye Zoë"
-  expect document.unfilled() == [3]
+  expect document.stops_to_fill() == [3]
+}
+
+test "a blank is unfilled until it has had text, and an emptied one is still to fill" {
+  var document = note()
+  expect document.state_at(0) is none and document.state_at(1) == :unfilled
+  document.fill(1, "Al")
+  expect document.state_at(1) == :filled and document.stops_to_fill() == [3]
+  document.fill(1, "")
+  expect document.state_at(1) == :emptied and document.stops_to_fill() == [1, 3]
 }
 
 test "cutting into one copy unlinks it, and leaves the other alone" {

@@ -33,14 +33,13 @@ pub fn without(pieces: [Piece], fields: [Field], erasure: Erasure) -> List<Piece
 
     proof places.places_join(pieces[..i], [piece], fields, 0)
     prove pieces[..i + 1] == pieces[..i] + [piece]
-    size = piece.text(fields).size
-    goes = size == 0 and piece is :blank(blank) and match erasure {
+    goes = piece is :blank(blank) and piece.state(fields) == :emptied and match erasure {
       :at(offset) => from == offset
       :of_passages(numbers) => numbers.has(blank.passage)
     }
 
     if not goes { kept.push(piece) }
-    from += size
+    from += piece.text(fields).size
   }
 
   kept

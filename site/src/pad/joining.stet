@@ -20,7 +20,7 @@ pub fn arrival(draft: Document, span: Span, passage: Document) -> List<Piece> {
     :blank(own) => Piece.blank(BlankCopy {
       field: found[own.field] else (first + own.field),
       passage: first,
-      arrived_filled: found[own.field] is some(joined) and draft.fields[joined].has_text(),
+      arrived_filled: found[own.field] is some(joined) and draft.fields[joined].state() == :filled,
     })
     // With no field, it doesn't use up its number, and has no blank to ask where it ends.
     :expanded(text, _) => :expanded(text, if passage.fields.is_empty() { none } else { first })

@@ -34,8 +34,8 @@ pub fn plain_labels(document: Document, library: Library) -> List<Text> {
 // The stretches of text between the unfilled blanks. What's in a filled one counts as text.
 fn between_unfilled(document: Document) -> List<List<Char>> {
   var stretches: List<List<Char>> = [[]]
-  for index, piece in document.pieces {
-    if document.field_at(index) is some(field) and field.value is none {
+  for piece in document.pieces {
+    if piece.state(document.fields) == :unfilled {
       stretches.push([])
     } else {
       stretches[stretches.size - 1].append(piece.text(document.fields).char_list())

@@ -47,6 +47,6 @@ test "a draft whose wording had no passage gets its passages' ends, even if it w
 test "it loses the emptied copies of a passage that was erased, and no others" {
   var document = json.decode_saved<Draft>(second_draft).document
   expect document.count_to_fill() == 1
-  for stop in document.unfilled() { document.fill(stop, "then") }
+  for stop in document.stops_to_fill() { document.fill(stop, "then") }
   expect document.text().ends_with("Hi Bo, then. Bye Bo! Thank you \n---\nBye.")
 }

@@ -4,7 +4,7 @@ import ../span { Span }
 import ./capitals { capitalize, is_capitalized }
 import ./change { Change }
 import ./document { Document, is_inserted, is_separated }
-import ./pieces { Field, bytes_of, keeps_text }
+import ./pieces { BlankState, Field, bytes_of, keeps_text }
 import ./places { edited }
 import ./trigger { Trigger }
 
@@ -19,11 +19,13 @@ pub data Pad {
 
 pub fn Pad.open(document: Document) -> Pad {
   var pad = Pad { document, selection: Span.at(document.text().size) }
-  if document.unfilled().first() is some(index) { pad.enter(index) }
+  if document.stops_to_fill().first() is some(index) { pad.enter(index) }
   pad
 }
 
 pub fn Pad.active_field(self) -> read Field? { @document.field_at(try @active) }
+
+pub fn Pad.active_state(self) -> BlankState? { @document.state_at(try @active) }
 
 // What the person has selected. A blank that Tab has selected doesn't count.
 pub fn Pad.selected_text(self) -> Text? {
@@ -53,8 +55,8 @@ pub fn Pad.enter(edit self, index: Int) {
 
 // Whether the caret is at the start of the active blank, with some of its text still to come.
 pub fn Pad.is_at_blank_start(self) -> Bool {
-  blank = @document.span_of(@active else return false)
-  not blank.is_empty() and @selection == Span.at(blank.from)
+  index = @active else return false
+  @active_state() != :emptied and @selection == Span.at(@document.span_of(index).from)
 }
 
 pub fn Pad.step_out(edit self) {
@@ -327,7 +329,7 @@ fn Pad.remove_copy(edit self, erased: Span) -> List<Text> {
   (some(index), some(text)) = (@active, copy @before_erasing) else panic("no copy is being erased")
   before = copy @document
   @document.fill(index, text)
-  span = if before.span_of(index).is_empty() {
+  span = if before.state_at(index) == :emptied {
     @document.span_of(index)
   } else {
     Span { from: @relocated(erased.from, before), to: @relocated(erased.to, before) }
@@ -445,8 +447,8 @@ pub fn Pad.break_line(edit self) -> Bool {
   }
 
   index = @active else return false
-  value = @document.field_at(index)?.value else return false
-  if value.is_empty() or not @selection.is_empty() { return false }
+  if @active_state() != :filled or not @selection.is_empty() { return false }
+  value = @document.pieces[index].text(@document.fields)
   caret = @selection.from - @document.span_of(index).from
   @stop_erasing()
   @fill(value[..caret] + "\n", after_caret: value[caret..])
@@ -484,7 +486,7 @@ pub fn Pad.separate(edit self) -> Bool {
 pub fn Pad.go_forward(edit self) -> Bool {
   current = @active else {
     @enter(
-      @document.unfilled().first_where(it => @document.span_of(it).to > @selection.to)
+      @document.stops_to_fill().first_where(it => @document.span_of(it).to > @selection.to)
         else return false
     )
     return true

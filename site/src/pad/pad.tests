@@ -518,6 +518,6 @@ test "erasing takes an emptied copy on its way into a filled one or out of it, b
   var pad = name_between_emptied(caret)
   if is_in_name { pad.active = 2 }
   pad.press(key)
-  pad.document.fill(pad.document.unfilled()[0], "*")
+  pad.document.fill(pad.document.stops_to_fill()[0], "*")
   expect pad.document.text() == wanted
 }

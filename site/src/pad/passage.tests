@@ -19,7 +19,7 @@ test "a choice lists its options wherever they were given" {
 test "a lone option and a date start out filled, and Tab stops only at the first" {
   passage = expanded(`{At: 9:00} {@tomorrow} {@today}`)
   expect passage.text() == "9:00 <today + 1 day> <today>"
-  expect passage.stops() == [0] and passage.unfilled() == []
+  expect passage.stops() == [0] and passage.stops_to_fill() == []
 }
 
 test "one mark counts for every blank of that name, in an included snippet too" {

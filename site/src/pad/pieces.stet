@@ -20,7 +20,7 @@ BlankCopy is Json
 
 pub data Field {
   label: Text,
-  value: Text? = none,  // It's none until the blank has been filled in.
+  value: Text? = none,  // It's none while the blank is unfilled.
   options: List<Text> = [],
   is_date: Bool = false,
   is_own: Bool = false,  // It's kept to its passage, so it neither joins nor is joined.
@@ -28,7 +28,16 @@ pub data Field {
 
 Field is Json
 
-pub fn Field.has_text(self) -> Bool { @value is some(text) and not text.is_empty() }
+pub type BlankState =
+  | unfilled  // It has never had text, and shows its label.
+  | emptied   // Its text has been erased, so it has no width.
+  | filled
+
+// Claims look at `value` for themselves, so that a slip here can't change them too.
+pub fn Field.state(self) -> BlankState {
+  text = @value else return :unfilled
+  if text.is_empty() { :emptied } else { :filled }
+}
 
 pub fn Field.text(self) -> Text { @value else "[{@label}]" }
 
@@ -37,6 +46,11 @@ pub fn Piece.text(self, fields: [Field]) -> Text {
     :typed(text) | :expanded(text, _) => text
     :blank(blank) => if fields.get(blank.field) is some(shown) { shown.text() } else { "" }
   }
+}
+
+// It's none for wording. A blank that has no field shows nothing, like an emptied one.
+pub fn Piece.state(self, fields: [Field]) -> BlankState? {
+  fields.get(try @field())?.state() else :emptied
 }
 
 // The number of the field that it shows, if it's a blank.

@@ -10,13 +10,13 @@ import ./layers { Layers }
 pub view Paper() {
   var has_focus = false
   live options = writing.current.active_field()?.options else []
-  live chosen = writing.current.active_field()?.value
+  live is_chosen = writing.current.active_state() is some(:filled | :emptied)
 
   // Once a choice has been made, no option starts out highlighted, so tabbing past doesn't change
   // it.
   live list = combobox.choices(
     @options,
-    mode: if @chosen is none { :auto_highlight } else { :suggest },
+    mode: if @is_chosen { :suggest } else { :auto_highlight },
     on.pick: writing.choose(value),
   )
 

@@ -10,8 +10,8 @@ pub view Wording(document: Document, active: Int? = none) {
         class="blank tint-{number % 6 + 1}"
         class.date={field.is_date}
         class.choice={not field.options.is_empty()}
-        class.unfilled={field.value is none}
-        class.emptied={field.value == ""}
+        class.unfilled={field.state() == :unfilled}
+        class.emptied={field.state() == :emptied}
         class.active={active == index}
         class.linked={active is some(other) and document.pieces.get(other)?.field() == number}
       >
