@@ -23,8 +23,8 @@ pub fn passage_of(source: Str, date: Str = "1 May") -> Document {
 
 pub fn copy_of(field: Size) -> Piece { :blank(BlankCopy { field }) }
 
-// The last release wrote this, from two snippets that each had a Name.
-pub const old_draft = `{"document":{"pieces":[{"expanded":"Dear "},{"blank":0},{"expanded":", "},`
+// A draft in version 1 of the saved format, from two snippets that each had a Name.
+pub const version_1_draft = `{"document":{"pieces":[{"expanded":"Dear "},{"blank":0},{"expanded":", "},`
   + `{"blank":0},{"expanded":"."},{"expanded":""},{"typed":" "},{"expanded":"Thanks, "},`
   + `{"blank":1},{"expanded":", for "},{"blank":2},{"expanded":" "},{"blank":3},`
   + `{"expanded":" on "},{"blank":4},{"expanded":"."},{"expanded":""}],"fields":[`

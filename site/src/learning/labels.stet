@@ -21,7 +21,7 @@ pub fn guess(values: [Text], wording_before: Str) -> Text {
     return if previous.is_empty() or small_words.has(previous) {
       "Number"
     } else {
-      capitalized(previous)
+      label_from(previous)
     }
   }
 
@@ -33,8 +33,8 @@ fn is_time(value: Str) -> Bool {
     and (value.has(':') or value.ends_with("am") or value.ends_with("pm"))
 }
 
-// Only letters are kept, since a colon would end the label.
-fn capitalized(word: Str) -> Text {
+// The word as a label, with a capital. Only letters are kept, since a colon would end the label.
+fn label_from(word: Str) -> Text {
   letters = unicode.split_prefix_where(word, unicode.is_letter).0
   first = letters.first_chars(1)
   if first.is_empty() { "Number" } else { unicode.upper(first) + letters[first.size..] }

@@ -66,7 +66,7 @@ fn belongs_in_blank(tokens: [Token], left: Column, column: Column, right: Column
     and (0 < after < column.size or (0 < before < column.size and not tokens[left[0]].is_word))
 }
 
-// Enter steps out of a blank, so the gap between these columns can only be typed if it's one line.
+// Whether the gap between these columns is on one line, as a proposed blank has to be.
 fn is_one_line(tokens: [Token], left: Column, right: Column) -> Bool {
   every row, at in left {
     not tokens[at + 2..right[row]].any(token => token.starts_line)

@@ -116,7 +116,7 @@ fn is_lead_in(c: Char) -> Bool {
 }
 
 // The text with its first character as a capital, if that's a small letter that has one.
-pub fn capitalized(text: Str) -> Text? {
+pub fn with_first_capital(text: Str) -> Text? {
   var rest = text
   letter = try rest.next_char()
   "{try capital_of(letter)}{rest}"

@@ -2,7 +2,7 @@
 import json { Json }
 import ../span { Span }
 import ../words { word_end }
-import ./emptied { Erasure, is_all_within, passages_within, spared }
+import ./emptied { CopyFilter, is_all_within, passages_within, spared }
 import ./joining
 import ./links { is_arrival }
 import ./old_drafts { DocumentV2 }
@@ -146,7 +146,7 @@ fn Document.clear_for(edit self, span: Span) {
 
   erased = passages_within(@pieces, @fields, span)
   prove every it in @places() {
-    Erasure.of_passages(erased).takes(it)
+    CopyFilter.of_passages(erased).takes(it)
       == (it.from == it.to and is_all_within(@owners(), span, it.passage))
   }
 
@@ -250,7 +250,7 @@ spec fn has_arrived(before: Document, span: Span, arrived: [Piece], after: Docum
 }
 
 // Whether a piece is a blank that has copies in another passage.
-pub fn Document.is_shared(self, index: Int) -> Bool {
+pub fn Document.is_in_other_passages(self, index: Int) -> Bool {
   require 0 <= index < @pieces.size
 
   @pieces.any(it => it.is_linked_to(@pieces[index]) and it.passage() != @pieces[index].passage())

@@ -4,20 +4,20 @@ import ./pieces { Field, Piece, bytes_of, have_fields, owners_of }
 import ./places { Place, places_of }
 
 // Which emptied copies are to go.
-pub type Erasure = at(Size) | of_passages(Set<Int>)
+pub type CopyFilter = at(Size) | of_passages(Set<Int>)
 
-pub spec fn Erasure.takes(self, place: Place) -> Bool {
+pub spec fn CopyFilter.takes(self, place: Place) -> Bool {
   place.from == place.to and match self {
     :at(offset) => place.from == offset
     :of_passages(numbers) => numbers.has(place.passage)
   }
 }
 
-pub fn without(pieces: [Piece], fields: [Field], erasure: Erasure) -> List<Piece> {
+pub fn without(pieces: [Piece], fields: [Field], unwanted: CopyFilter) -> List<Piece> {
   claim bytes_of(result, fields) == bytes_of(pieces, fields)
   claim owners_of(result, fields) == owners_of(pieces, fields)
   claim places_of(result, fields, 0)
-    == places_of(pieces, fields, 0).filter(place => not erasure.takes(place))
+    == places_of(pieces, fields, 0).filter(place => not unwanted.takes(place))
 
   claim if have_fields(pieces, fields) { have_fields(result, fields) }
 
@@ -27,13 +27,13 @@ pub fn without(pieces: [Piece], fields: [Field], erasure: Erasure) -> List<Piece
     invariant bytes_of(kept, fields) == bytes_of(pieces[..i], fields)
     invariant owners_of(kept, fields) == owners_of(pieces[..i], fields)
     invariant places_of(kept, fields, 0)
-      == places_of(pieces[..i], fields, 0).filter(place => not erasure.takes(place))
+      == places_of(pieces[..i], fields, 0).filter(place => not unwanted.takes(place))
 
     invariant if have_fields(pieces, fields) { have_fields(kept, fields) }
 
     proof places.places_join(pieces[..i], [piece], fields, 0)
     prove pieces[..i + 1] == pieces[..i] + [piece]
-    goes = piece is :blank(blank) and piece.state(fields) == :emptied and match erasure {
+    goes = piece is :blank(blank) and piece.state(fields) == :emptied and match unwanted {
       :at(offset) => from == offset
       :of_passages(numbers) => numbers.has(blank.passage)
     }

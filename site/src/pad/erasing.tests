@@ -76,7 +76,7 @@ test "an emptied copy goes just when it's run over or covered, or its passage's 
         }
 
         pad = Pad { document: pad.document, selection: Span.at(caret) }
-        if pad.erasure_past_end(is_backward) is some(made) {
+        if pad.change_past_end(is_backward) is some(made) {
           _ = pad.apply(made)
         } else {
           _ = pad.follow(text[..from] + text[to..], from)

@@ -97,7 +97,7 @@ pub spec fn is_as_near(draft: Document, span: Span, index: Int, other: Int) -> B
   }
 }
 
-// Two copies have one name, can both be shared, and will both be in one letter.
+// Two copies have one name, are neither dates nor marked, and will both be in one letter.
 pub spec fn may_join(
   draft: Document,
   span: Span,

@@ -340,7 +340,7 @@ fn Pad.remove_copy(edit self, erased: Span) -> List<Text> {
 
 // At an end of the draft, the press that removes a copy has no text to erase, so a text field
 // reports no edit for it. This stands in for that edit.
-pub fn Pad.erasure_past_end(self, is_backward: Bool) -> Change? {
+pub fn Pad.change_past_end(self, is_backward: Bool) -> Change? {
   made = Change { span: Span.at(if is_backward { 0 } else { @document.text().size }), typed: "" }
   if made.span == @selection and (@goes_through(made) or @runs_over_emptied(made)) {
     made
@@ -462,7 +462,9 @@ pub fn Pad.fill(edit self, text: Str, after_caret: Str = "") {
   @selection = Span.at(@document.span_of(index).from + text.size)
 }
 
-pub fn Pad.can_separate(self) -> Bool { @active is some(index) and @document.is_shared(index) }
+pub fn Pad.can_separate(self) -> Bool {
+  @active is some(index) and @document.is_in_other_passages(index)
+}
 
 // Unlinks the active blank from the other passages, and selects it. Returns false if it's in none.
 pub fn Pad.separate(edit self) -> Bool {
@@ -475,7 +477,7 @@ pub fn Pad.separate(edit self) -> Bool {
   }
 
   index = @active else return false
-  if not @document.is_shared(index) { return false }
+  if not @document.is_in_other_passages(index) { return false }
   @document.separate(index)
   @enter(index)
   true

@@ -22,7 +22,7 @@ fn Pad.replace_text(edit self, span: Span, typed: Str) {
 
 // One press, which erases the selection, or else up to `count` characters beside the caret.
 fn Pad.erase(edit self, count: Size, is_backward: Bool) {
-  if @erasure_past_end(is_backward) is some(made) {
+  if @change_past_end(is_backward) is some(made) {
     expect @apply(made) == []
     return
   }

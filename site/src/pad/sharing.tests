@@ -27,7 +27,7 @@ type Position = Int where 0 <= it <= 9
 type Step = put(Position, replaced: Bool, Bits) | fill(Position, Value) | separate(Position)
 type Steps = List<Step> where it.size <= 12
 
-data Blank { label: Text, value: Text?, options: List<Text>, is_date: Bool, is_shared: Bool }
+data Blank { label: Text, value: Text?, options: List<Text>, is_date: Bool, is_joinable: Bool }
 
 // A cell that has no blank is a dividing line.
 data Cell { blank: Int?, passage: Int = 0, arrived_filled: Bool = false }
@@ -61,7 +61,7 @@ fn Model.put(edit self, from: Int, to: Int, bits: [Bit], passage: Int) {
       value: if bit is :preset | :today { bit.options } else { none },
       options: if bit is :preset | :today { [] } else { options },
       is_date: bit == :today,
-      is_shared: bit != :today and not alike.has(:marked),
+      is_joinable: bit != :today and not alike.has(:marked),
     })
   }
 
@@ -90,8 +90,8 @@ fn Model.nearest(self, start: Int, step: Int, first_new: Int) -> Int? {
     number = try @cells.get(at)?.blank
     theirs = @blanks[number]
     if number < first_new
-        and ours.is_shared
-        and theirs.is_shared
+        and ours.is_joinable
+        and theirs.is_joinable
         and ours.label.lower_ascii() == theirs.label.lower_ascii() {
       return number
     }
@@ -137,9 +137,9 @@ test "blanks are joined, separated and stopped at as in a plain model" (steps: S
       :separate(position) => {
         (at, index) = pairs.get(position % max(pairs.size, 1)) else continue
         cell = copy model.cells[at]
-        is_shared = model.cells.any(it => it.blank == cell.blank and it.passage != cell.passage)
-        expect document.is_shared(index) == is_shared
-        if not is_shared { continue }
+        is_elsewhere = model.cells.any(it => it.blank == cell.blank and it.passage != cell.passage)
+        expect document.is_in_other_passages(index) == is_elsewhere
+        if not is_elsewhere { continue }
         document.separate(index)
         own = Cell { blank: model.blanks.size, passage: cell.passage }
         model.blanks.push(copy model.blanks[cell.blank else panic("it's a blank")])

@@ -3,7 +3,7 @@ import unicode
 import ../snippets/library { Library }
 import ../snippets/snippet { Snippet }
 import ../span { Span }
-import ./capitals { capitalized }
+import ./capitals { with_first_capital }
 
 part proofs/trigger
 
@@ -86,7 +86,7 @@ fn find_by_capital(word: Str, library: Library) -> Snippet? {
 
 // One capital by itself is a word, such as "I" or "A".
 fn is_capital_form(word: Str, abbreviation: Str) -> Bool {
-  capitalized(abbreviation) == word and unicode.grapheme_count(abbreviation) >= 2
+  with_first_capital(abbreviation) == word and unicode.grapheme_count(abbreviation) >= 2
 }
 
 // Whether `word` ends at the caret, with white space or an end of the text on each side.

@@ -1,6 +1,6 @@
 // Blanks that are shared across a letter.
 import test_tabs { BrowserTab, css, role, wait }
-import ../helpers { old_draft, snippets_of }
+import ../helpers { version_1_draft, snippets_of }
 import ./steps { after, click_mark, keys, notices }
 
 with test_tabs
@@ -104,9 +104,9 @@ test "a snippet's first value gives way to the letter's text" {
   expect after(snippets, "alt ⇥\ntm ").value("Draft") == "Or noon.\nAt noon. "
 }
 
-test "a draft from the last release opens with its links, and can be joined" {
+test "a draft from before there were letters opens with its links, and can be joined" {
   tab = after(snippets, "")
-  tab.store_file("drafts/old", old_draft.bytes)
+  tab.store_file("drafts/old", version_1_draft.bytes)
   tab.reload()
   keys(tab, "↘\ngr ←←←y")
   expect tab.value("Draft")

@@ -118,7 +118,7 @@ fn before_input(event: TextEvent) {
     kind => {
       writing.note_selection()
       if not kind.starts_with("delete") { return }
-      writing.apply(writing.current.erasure_past_end(kind.ends_with("Backward")) else return)
+      writing.apply(writing.current.change_past_end(kind.ends_with("Backward")) else return)
     }
   }
 

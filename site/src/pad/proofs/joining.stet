@@ -39,7 +39,7 @@ proof fn keys_tell_joins(
   require if key is some(it) {
     is_key(passage, ours, lines, here, it)
   } else {
-    not is_shared(passage, ours)
+    not is_joinable(passage, ours)
   }
 
   claim may_join(draft, span, passage, ours, theirs)
@@ -50,12 +50,12 @@ proof fn keys_tell_joins(
   }
 }
 
-spec fn is_shared(document: Document, index: Int) -> Bool {
+spec fn is_joinable(document: Document, index: Int) -> Bool {
   document.field_at(index) is some(field) and not (field.is_date or field.is_own)
 }
 
 spec fn is_key(document: Document, index: Int, lines: [Int], start: Int, key: Key) -> Bool {
-  is_shared(document, index)
+  is_joinable(document, index)
     and document.field_at(index) is some(field)
     and key.name == unicode.lower_simple(field.label)
     and key.letter == lines.count(at => at < start)
