@@ -93,72 +93,39 @@ pub fn Pad.apply(edit self, change: Change) -> List<Text> {
     before.are_cuts_named(change.span, result)
   }
 
-  self = @past_emptied(change)
-  if @target_of(change) is some(index) and index != @active {
-    @active = index
-    @before_erasing = @document.field_at(index)?.value
-  } else if @goes_through(change) {
-    return @remove_copy(change.span)
-  }
-
-  if not change.typed.is_empty() { @stop_erasing() }
-  if @active is some(index) and @edit_blank(index, change) { return [] }
-  prove @document == before
-  @overwrite(change)
+  if change.typed.is_empty() { @erase(change.span) } else { @type_in(change) }
 }
 
-// The blank that a change is offered to. An empty one doesn't let erasing into its neighbor.
-pub fn Pad.target_of(self, change: Change) -> Int? {
-  // A blank has any change within it if it's active, and any to its text if it's filled.
-  claim every index in 0..@document.pieces.size {
-    if @document.holds(index, change.span) {
-      is_reached = not change.span.is_empty()
-        and @document.field_at(index)?.value is not none
-        and (@active is none or (@active_field() is some(field) and field.value != ""))
-      if @active == index or is_reached { result == index }
+// What's typed over part of a filled copy enters that blank. Returns what it unlinked.
+fn Pad.type_in(edit self, change: Change) -> List<Text> {
+  @stop_erasing()
+  index = @document.filled_blank_around(change.span) else (@active else return @overwrite(change))
+  @active = index
+  blank = @document.span_of(index)
+  if not blank.holds(change.span) { return @overwrite(change) }
+
+  // Enter skips a blank that's unfilled or wholly selected, and at either end of any other, steps
+  // out.
+  if change.typed == "\n" {
+    is_unfilled = @active_state() == :unfilled
+    is_at_edge = change.span == Span.at(blank.from) or change.span == Span.at(blank.to)
+    if is_at_edge and not is_unfilled { return @overwrite(change) }
+    if is_unfilled or change.span == blank {
+      _ = @go_forward()
+      return []
     }
   }
 
-  claim result == @active
-    or (result is some(index)
-      and not change.span.is_empty()
-      and @document.holds(index, change.span)
-      and @document.field_at(index)?.value is not none)
-
-  claim if @goes_through(change) or (change.typed.is_empty() and @active_field()?.value == "") {
-    result == @active
-  }
-
-  if @active is some(index) and @document.span_of(index).is_empty() and change.typed.is_empty() {
-    return index
-  }
-
-  @document.filled_blank_around(change.span) else @active
+  @replace_in_blank(blank, change.span, change.typed)
+  []
 }
 
-// Returns false if the change isn't this blank's to take.
-fn Pad.edit_blank(edit self, index: Int, change: Change) -> Bool {
-  blank = @document.span_of(index)
-
-  // As in a form's field, one Backspace too many does nothing.
-  if blank.is_empty() and change.typed.is_empty() { return true }
-  if not blank.holds(change.span) { return false }
-
-  value = @document.field_at(index)?.value else {
-    if change.typed == "\n" { _ = @go_forward() } else { @fill(change.typed) }
-    return true
-  }
-
-  at_edge = change.span == Span.at(blank.from) or change.span == Span.at(blank.to)
-  if at_edge and change.typed == "\n" { return false }
-  if change.span == blank and change.typed == "\n" {
-    _ = @go_forward()
-    return true
-  }
-
-  before_caret = value[..change.span.from - blank.from] + change.typed
-  @fill(before_caret, after_caret: value[change.span.to - blank.from..])
-  true
+// Replaces a span of the active blank, which is at `blank`. An unfilled one loses its whole label.
+fn Pad.replace_in_blank(edit self, blank: Span, span: Span, typed: Str) {
+  field = @active_field() else panic("no blank is active")
+  if field.state() == :unfilled { return @fill(typed) }
+  text = field.text()
+  @fill(text[..span.from - blank.from] + typed, after_caret: text[span.to - blank.from..])
 }
 
 // Shift+Enter, which stays in a blank even at its ends. Returns false, and leaves the key to act as
@@ -180,10 +147,8 @@ pub fn Pad.break_line(edit self) -> Bool {
 
   index = @active else return false
   if @active_state() != :filled or not @selection.is_empty() { return false }
-  value = @document.pieces[index].text(@document.fields)
-  caret = @selection.from - @document.span_of(index).from
   @stop_erasing()
-  @fill(value[..caret] + "\n", after_caret: value[caret..])
+  @replace_in_blank(@document.span_of(index), @selection, "\n")
   true
 }
 
@@ -206,37 +171,4 @@ fn Pad.overwrite(edit self, change: Change) -> List<Text> {
   @document.overwrite(span, change.typed)
   @rest_at(span.from + change.typed.size)
   unlinked
-}
-
-pub spec fn is_overwritten(before: Document, change: Change, after: Document) -> Bool {
-  span = before.with_whole_labels(change.span)
-  Span { from, to } = span
-  (was, now) = (bytes_of(before.pieces, before.fields), bytes_of(after.pieces, after.fields))
-  now == was[..from] + change.typed.bytes + was[to..]
-    and after.owners()
-      == before.owners()[..from] + change.typed.bytes.map(_ => none) + before.owners()[to..]
-    and if now.is_empty() {
-      after.pieces.is_empty()
-    } else {
-      after.places() == edited(before.places_spared_by(span), from, to, change.typed.size, [])
-    }
-}
-
-// Enter at either end of a blank starts a line beside that one copy. Otherwise, a new paragraph
-// after "Thanks, Ann" would turn up in "Dear Ann" too.
-pub spec fn steps_out(change: Change, blank: Span) -> Bool {
-  change.typed == "\n"
-    and change.span.is_empty()
-    and (change.span.from == blank.from or change.span.to == blank.to)
-}
-
-pub spec fn Pad.is_outside_blank(self, target: Int?, change: Change) -> Bool {
-  index = target else return true
-  field = @document.field_at(index) else return false
-  blank = @document.span_of(index)
-  if blank.holds(change.span) {
-    field.value is not none and steps_out(change, blank)
-  } else {
-    not (blank.is_empty() and change.typed.is_empty())
-  }
 }

@@ -1,58 +1,78 @@
-// What Backspace and Delete do.
+// What Backspace and Delete do, and any other edit that types nothing.
 part of pad
 
-// Backspace or Delete takes with it the emptied copies that it runs over from outside.
-pub fn Pad.past_emptied(take self, change: Change) -> Pad {
-  spec before = old @document
-  spec caret = old @selection.from
-  claim if (old self).runs_over_emptied(change) {
-    result.active is none
-      and result.selection == old @selection
-      and result.document.fields == before.fields
-      and bytes_of(result.document.pieces, before.fields) == bytes_of(before.pieces, before.fields)
-      and result.document.owners() == before.owners()
-      and result.document.places()
-        == before.places().filter(it => it.from != caret or it.to != caret)
-  } else {
-    identical(result, old self)
+// The ways that erasing can go. The first that fits is the one that's taken.
+type Erasing =
+  // The active blank is emptied, and erasing didn't come into it from outside. As in a form's
+  // field, nothing happens.
+  | one_too_many
+  // Erasing came into the active blank from outside, and now goes out of its other side.
+  | through_copy
+  // It starts from a caret at emptied copies, and in no blank. They go, and it carries on.
+  | over_emptied
+  // It's within the active blank, so every copy loses that text.
+  | within_blank(Span)
+  // It enters a filled copy that it lies within, and is otherwise made just where it is.
+  | from_outside
+
+fn Pad.erasing_of(self, span: Span) -> Erasing {
+  if @active_state() == :emptied {
+    return if @before_erasing is none { :one_too_many } else { :through_copy }
   }
 
-  if @runs_over_emptied(change) {
-    @document.remove_emptied_at(@selection.from)
-    @rest_at(@selection.from)
-  }
-
-  self
-}
-
-// Whether a change erases from a caret at an emptied copy, without starting in any blank.
-pub fn Pad.runs_over_emptied(self, change: Change) -> Bool {
-  claim if result { change.typed.is_empty() and @selection.is_empty() }
-
-  // Erasing that's in a blank stays there, even once the blank is empty.
-  claim if result and @active is some(index) and @document.span_of(index) returns blank {
-    is_inside = blank.is_empty() or (blank.holds(change.span) and not change.span.is_empty())
-    not is_inside and not @goes_through(change)
+  blank = @active.map(index => @document.span_of(index))
+  if @before_erasing is not none and blank is some(it) and span.holds(it) and span != it {
+    return :through_copy
   }
 
   caret = @selection.from
-  if not (@selection.is_empty() and change.typed.is_empty()) { return false }
-  if change.span.from != caret and change.span.to != caret { return false }
-  if @active is some(index) {
-    blank = @document.span_of(index)
-    if blank.is_empty() or (blank.from < change.span.to and change.span.from < blank.to) {
-      return false
-    }
+  is_from_caret = @selection.is_empty() and (span.from == caret or span.to == caret)
+  starts_in_blank = blank is some(it) and it.overlaps(span)
+  if is_from_caret and not starts_in_blank and @document.has_emptied_at(caret) {
+    return :over_emptied
   }
 
-  @document.has_emptied_at(caret)
+  if blank is some(it) and it.holds(span) { :within_blank(it) } else { :from_outside }
 }
 
-// Whether erasing that came into the active blank from outside now goes out of its other side.
-pub fn Pad.goes_through(self, change: Change) -> Bool {
-  if @before_erasing is none or not change.typed.is_empty() { return false }
-  blank = @document.span_of(@active else return false)
-  blank.is_empty() or (change.span.holds(blank) and change.span != blank)
+// Returns what it unlinked, as `apply` does.
+fn Pad.erase(edit self, span: Span) -> List<Text> {
+  match @erasing_of(span) {
+    :one_too_many => []
+    :through_copy => @remove_copy(span)
+    :over_emptied => {
+      self = @without_emptied_at_caret()
+      @erase_from_outside(span)
+    }
+    :within_blank(blank) => {
+      @replace_in_blank(blank, span, "")
+      []
+    }
+    :from_outside => @erase_from_outside(span)
+  }
+}
+
+fn Pad.erase_from_outside(edit self, span: Span) -> List<Text> {
+  index = @document.filled_blank_around(span) else return @overwrite(Change { span, typed: "" })
+  @active = index
+  @before_erasing = @document.field_at(index)?.value
+  @replace_in_blank(@document.span_of(index), span, "")
+  []
+}
+
+pub fn Pad.without_emptied_at_caret(take self) -> Pad {
+  spec before = old @document
+  spec caret = old @selection.from
+  claim result.active is none
+    and result.selection == Span.at(caret)
+    and result.document.fields == before.fields
+    and bytes_of(result.document.pieces, before.fields) == bytes_of(before.pieces, before.fields)
+    and result.document.owners() == before.owners()
+    and result.document.places() == before.places().filter(it => it.from != caret or it.to != caret)
+
+  @document.remove_emptied_at(@selection.from)
+  @rest_at(@selection.from)
+  self
 }
 
 // Gives the other copies their text back, so that backspacing over "Thanks, Ann" doesn't take the
@@ -84,10 +104,7 @@ fn Pad.remove_copy(edit self, erased: Span) -> List<Text> {
 // At an end of the draft, the press that removes a copy has no text to erase, so a text field
 // reports no edit for it. This stands in for that edit.
 pub fn Pad.change_past_end(self, is_backward: Bool) -> Change? {
-  made = Change { span: Span.at(if is_backward { 0 } else { @document.text().size }), typed: "" }
-  if made.span == @selection and (@goes_through(made) or @runs_over_emptied(made)) {
-    made
-  } else {
-    none
-  }
+  end = Span.at(if is_backward { 0 } else { @document.text().size })
+  if @selection != end or @erasing_of(end) is not :through_copy | :over_emptied { return none }
+  Change { span: end, typed: "" }
 }

@@ -22,7 +22,7 @@ test "erasing into any copy changes them all, until one more press takes just th
   var pad = pad_between(bits[..caret], bits[caret..]), name = "Ann"
   while not name.is_empty() {
     count = min(stride, name.size)
-    pad.erase(count, is_backward)
+    pad.press_erase(count, is_backward)
     name = if is_backward { name[..name.size - count] } else { name[count..] }
     expect pad.document.text() == spelled(bits, changed: :name, text: name)
 
@@ -32,7 +32,7 @@ test "erasing into any copy changes them all, until one more press takes just th
     expect retyped.document.text() == spelled(bits, changed: :name, text: wanted)
   }
 
-  pad.erase(stride, is_backward)
+  pad.press_erase(stride, is_backward)
   pad.press("!")
   expect pad.document.text() == "{spelled(head)}!{spelled(tail)}"
   expect pad.document.pieces.count(it => it is :blank(_))
@@ -48,7 +48,7 @@ test "however much each press erases, the blanks that it has left behind are as 
   var pad = pad_between(head, tail)
   fields = copy pad.document.fields
   for stride in strides {
-    pad.erase(stride, is_backward)
+    pad.press_erase(stride, is_backward)
     if pad.active is not none { continue }
     expect pad.document.fields == fields or pad.document.pieces.is_empty()
 
@@ -80,7 +80,7 @@ test "one press from outside takes a whole label, and nothing else" (
     pad_between(head, [Bit.unfilled] + tail)
   }
 
-  pad.erase(stride, is_backward)
+  pad.press_erase(stride, is_backward)
   pad.press("!")
   expect pad.document.text() == "{spelled(head)}!{spelled(tail)}"
 }

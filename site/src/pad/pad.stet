@@ -9,7 +9,7 @@ import ./pieces { BlankState, Field, bytes_of, keeps_text }
 import ./places { edited }
 import ./trigger { Trigger }
 
-part editing, erasing, expanding, following, separating, tabbing
+part edit_rules, editing, erasing, expanding, following, separating, tabbing
 
 pub data Pad {
   document: Document = Document(),

@@ -21,7 +21,7 @@ fn Pad.replace_text(edit self, span: Span, typed: Str) {
 }
 
 // One press, which erases the selection, or else up to `count` characters beside the caret.
-fn Pad.erase(edit self, count: Size, is_backward: Bool) {
+fn Pad.press_erase(edit self, count: Size, is_backward: Bool) {
   if @change_past_end(is_backward) is some(made) {
     expect @apply(made) == []
     return
@@ -47,8 +47,8 @@ fn Pad.press(edit self, keys: Str) {
       '⇤' => _ = @go_back()
       '⎋' => @step_out()
       '←' => @select(Span.at(left))
-      '⌫' => @erase(1, is_backward: true)
-      '⌦' => @erase(1, is_backward: false)
+      '⌫' => @press_erase(1, is_backward: true)
+      '⌦' => @press_erase(1, is_backward: false)
       else => {
         found = @trigger(snippets())
         @replace_text(@selection, "{key}")
@@ -107,7 +107,7 @@ test "whatever is done, the caret is in the text, and in the active blank" (step
       })
       :pick => _ = pad.insert(passage_for("hi"))
       :separate => _ = pad.separate()
-      :erase(stride, is_backward) => pad.erase(stride, is_backward)
+      :erase(stride, is_backward) => pad.press_erase(stride, is_backward)
       :rewrite(a, b, correction, caret) => {
         changed = text.first_chars(a) + correction.text + text[text.first_chars(b).size..]
         _ = pad.follow(changed, changed.first_chars(caret).size)
