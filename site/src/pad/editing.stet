@@ -1,4 +1,4 @@
-// What an edit does, in a blank or outside one.
+// What an edit does, in a blank or outside one. edit_rules.stet spells out the claims.
 part of pad
 
 // An edit within a blank goes to all its copies, and any other is made just where it is. Returns
@@ -6,92 +6,15 @@ part of pad
 pub fn Pad.apply(edit self, change: Change) -> List<Text> {
   // Any emptied copies that it runs over go first, and the rest is said of the pad without them.
   spec start = (old self).past_emptied(change)
-  spec before = start.document
-  spec target = start.target_of(change)
-  spec goes_through = start.goes_through(change)
-
-  // What's typed or erased in a blank goes to its field, and so to every copy.
-  claim if target is some(index)
-      and not goes_through
-      and before.field_at(index)?.value is some(value)
-      and before.span_of(index) returns blank
-      and blank.holds(change.span)
-      and not steps_out(change, blank)
-      and not (change.typed == "\n" and change.span == blank) {
-    @active == index
-      and @document.pieces == before.pieces
-      and @document.pieces[index].text(@document.fields).bytes
-        == value.bytes[..change.span.from - blank.from]
-          + change.typed.bytes
-          + value.bytes[change.span.to - blank.from..]
-  }
-
-  // It takes the place of the whole label, if the blank hasn't been filled yet.
-  claim if start.active is some(index)
-      and before.field_at(index) is some(field)
-      and field.value is none
-      and before.span_of(index) returns blank
-      and blank.holds(change.span)
-      and change.typed != "\n" {
-    @document.pieces == before.pieces
-      and @document.pieces[index].text(@document.fields) == change.typed
-  }
-
-  // Enter on a blank that Tab has just reached changes nothing, and wherever it's pressed, it never
-  // leaves a blank with a line break for its only text.
-  claim if change.typed == "\n" {
-    (if start.active is some(index) and before.span_of(index) returns blank {
-      if blank == change.span and not blank.is_empty() { @document == before }
-    })
-      and every number, field in @document.fields {
-        field.value != "\n" or before.fields.get(number) == field
-      }
-  }
-
-  // Any other edit is made just where it is, with the rest of any label that it cuts into. The
-  // blanks that it doesn't touch stay linked, unless they're emptied and their passage has gone.
-  claim if not goes_through
-      and start.is_outside_blank(target, change)
-      and change.span.to <= before.text().size {
-    is_overwritten(before, change, @document)
-  }
-
-  // No other blank's field ever changes.
-  claim every number, field in @document.fields {
-    before.fields.get(number) == field
-      or (target is some(index) and before.pieces.get(index)?.field() == number)
-  }
-
-  // Erasing that comes into a blank keeps what it held, for as long as it stays there.
-  claim if target is some(index) and @active == index {
-    @before_erasing
-      == if not change.typed.is_empty() {
-        none
-      } else if start.active == index {
-        start.before_erasing
-      } else {
-        before.field_at(index)?.value
-      }
-  }
-
-  // Once it has gone right through, each copy that's left holds that text again.
-  claim if goes_through
-      and start.active is some(index)
-      and before.pieces[index].field() is some(number) {
-    @document.pieces.is_empty() or @document.fields[number].value == start.before_erasing
-  }
-
-  // In a blank that was entered any other way, one press too many does nothing.
-  claim if change.typed.is_empty()
-      and old @before_erasing is none
-      and (old self).active_field()?.value == "" {
-    identical(self, old self)
-  }
-
-  // No part of a linked copy is left behind without its being named.
-  claim if @document.pieces != before.pieces and not goes_through {
-    before.are_cuts_named(change.span, result)
-  }
+  claim reaches_every_copy(start, change, self)
+  claim replaces_label(start, change, self)
+  claim fills_nothing_with_enter(start, change, self)
+  claim stays_where_made(start, change, self)
+  claim spares_other_fields(start, change, self)
+  claim remembers_erased_text(start, change, self)
+  claim gives_text_back(start, change, self)
+  claim ignores_one_too_many(old self, change, self)
+  claim names_cut_copies(start, change, self, result)
 
   if change.typed.is_empty() { @erase(change.span) } else { @type_in(change) }
 }

@@ -2,7 +2,6 @@
 import ../helpers { passage_of }
 import ../span { Span }
 import ./change { Change }
-import ./document { Document }
 import ./pad { Pad }
 
 // Every copy is of one blank, so filling any of them shows where they all are.

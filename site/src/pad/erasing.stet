@@ -16,11 +16,15 @@ type Erasing =
   | from_outside
 
 fn Pad.erasing_of(self, span: Span) -> Erasing {
+  spec change = Change { span, typed: "" }
+  claim (result == :through_copy) == @goes_through(change)
+  claim (result == :over_emptied) == @runs_over_emptied(change)
+
   if @active_state() == :emptied {
     return if @before_erasing is none { :one_too_many } else { :through_copy }
   }
 
-  blank = @active.map(index => @document.span_of(index))
+  blank = @active_span()
   if @before_erasing is not none and blank is some(it) and span.holds(it) and span != it {
     return :through_copy
   }

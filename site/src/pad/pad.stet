@@ -30,6 +30,10 @@ pub fn Pad.active_field(self) -> read Field? { @document.field_at(try @active) }
 
 pub fn Pad.active_state(self) -> BlankState? { @document.state_at(try @active) }
 
+pub fn Pad.active_span(self) -> Span? {
+  if @active_field() is none { none } else { @document.span_of(try @active) }
+}
+
 // What the person has selected. A blank that Tab has selected doesn't count.
 pub fn Pad.selected_text(self) -> Text? {
   if @selection.is_empty() or @active is not none { return none }
