@@ -1,10 +1,8 @@
 // Compares where passages end with a plain model, in which each character knows who wrote it.
 import json
-import ../helpers { passage_of }
-import ../span { Span }
-import ./document { Document }
-import ./draft { Draft }
-import ./pad { Pad }
+import ../../helpers { passage_of }
+import ../draft { Draft }
+import ../pad { Pad }
 
 table Bit | source: Str | text: Str {
   letter  | "a"         | "a"
