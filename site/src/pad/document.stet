@@ -5,6 +5,7 @@ import ../words { word_end }
 import ./emptied { CopyFilter, is_all_within, passages_within, spared }
 import ./joining
 import ./links { is_arrival }
+import ./numbering { next_passage }
 import ./old_drafts { DocumentV2 }
 import ./pieces {
   BlankCopy, BlankState, Field, Piece, bytes_of, have_fields, keeps_text, one_piece_changes,

@@ -84,20 +84,21 @@ fn Pad.put(edit self, span: Span, passage: Document, adds_capital: Bool) -> List
   }
 
   after_caret = @document.text().size - @selection.to
-  number = @document.insert(span, passage)
+  inserted = @document.insert(span, passage)
 
   // Which letter comes first depends on what the passage has joined.
   if adds_capital {
     end = @document.text().size - after_caret - (@selection.to - span.to)
-    capitalize(edit @document, Span { ..span, to: end }, number)
+    capitalize(edit @document, Span { ..span, to: end }, inserted.first_new_field)
   }
 
-  match @document.stops().first_where(stop => @document.pieces[stop].passage() == number) {
+  stops = @document.stops()
+  match stops.first_where(stop => @document.pieces[stop].passage() == inserted.passage) {
     some(first) => @enter(first)
     none => @rest_at(@document.text().size - after_caret)
   }
 
-  @document.filled_on_arrival(number)
+  @document.filled_on_arrival(inserted.passage)
 }
 
 // With a capital, the draft is as it would have been without, but for the passage's first letter.

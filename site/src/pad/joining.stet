@@ -6,6 +6,7 @@ import ./letters { dividers, ends_divider, letter_at }
 import ./links {
   is_arrival, is_as_near, is_nearest, is_partner, is_partner_by, may_join, start_after,
 }
+import ./numbering { next_passage, wording_number }
 import ./pieces { BlankCopy, Piece, bytes_of }
 
 part proofs/joining
@@ -14,16 +15,15 @@ part proofs/joining
 pub fn arrival(draft: Document, span: Span, passage: Document) -> List<Piece> {
   claim is_arrival(draft, span, passage, result)
 
-  first = draft.fields.size
+  first_new_field = draft.fields.size
   found = partners(draft, span, passage)
   passage.pieces.map(piece => match piece {
     :blank(own) => Piece.blank(BlankCopy {
-      field: found[own.field] else (first + own.field),
-      passage: first,
+      field: found[own.field] else (first_new_field + own.field),
+      passage: next_passage(draft),
       arrived_filled: found[own.field] is some(joined) and draft.fields[joined].state() == :filled,
     })
-    // With no field, it doesn't use up its number, and has no blank to ask where it ends.
-    :expanded(text, _) => :expanded(text, if passage.fields.is_empty() { none } else { first })
+    :expanded(text, _) => :expanded(text, wording_number(draft, passage))
     :typed(_) => piece
   })
 }

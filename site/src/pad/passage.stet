@@ -4,6 +4,7 @@ import ../snippets/dates { DateRule }
 import ../snippets/library { Library }
 import ../snippets/template { Part }
 import ./document { Document }
+import ./numbering { first_passage }
 import ./pieces { BlankCopy, Field, Piece }
 
 // Blanks with one label are linked, even if they come from different included snippets. So are
@@ -71,20 +72,20 @@ fn link(parts: [Part], show_date: fn(DateRule) -> Text) -> Document {
     }
 
     match part {
-      :wording(text) => pieces.push(:expanded(text, 0))
+      :wording(text) => pieces.push(:expanded(text, first_passage))
       :blank(blank) => {
         at = fields.position_or_insert(:blank(blank.link_key()), Field { label: blank.name() })
         if blank.is_own() { fields.value_at(at).is_own = true }
         for option in blank.options { fields.value_at(at).options.push_unique(option) }
-        pieces.push(:blank(BlankCopy { field: at }))
+        pieces.push(:blank(BlankCopy { field: at, passage: first_passage }))
       }
       :date(rule) => {
         date = Field { label: "Date", value: show_date(rule), is_date: true }
         at = fields.position_or_insert(:date(rule.source()), date)
-        pieces.push(:blank(BlankCopy { field: at }))
+        pieces.push(:blank(BlankCopy { field: at, passage: first_passage }))
       }
       // Only a snippet that doesn't exist is left, and the library refuses to save one of those.
-      :include(_) => pieces.push(:expanded(part.source(), 0))
+      :include(_) => pieces.push(:expanded(part.source(), first_passage))
     }
   }
 

@@ -5,7 +5,7 @@ import ../span { Span }
 import ./places { edited, is_split, places_from, places_of }
 
 // Wording that came from a snippet is told apart from what was typed, so that it isn't proposed
-// again. It has its passage's number, as a blank does, unless that came with no blank or date.
+// again. It has its passage's number, as a blank does. numbering.stet says how that's chosen.
 pub type Piece = typed(Text) | expanded(text: Text, passage: Int?) | blank(BlankCopy)
 Piece is Json
 

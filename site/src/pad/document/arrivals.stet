@@ -1,15 +1,19 @@
 // Putting a passage in. joining.stet finds which blanks it joins.
 part of document
 
-// Puts in a passage, whose blanks join those of its letter. Returns the passage's number.
-pub fn Document.insert(edit self, span: Span, passage: Document) -> Int {
-  claim result == (old @fields).size
+// A passage that has been put in. The fields that it brought are those from `first_new_field` on.
+pub data Inserted { passage: Int, first_new_field: Size }
+
+// Puts in a passage, whose blanks join those of its letter.
+pub fn Document.insert(edit self, span: Span, passage: Document) -> Inserted {
+  claim result.passage == (old @fields).size and result.first_new_field == (old @fields).size
   claim keeps_text(old @fields, @fields)
   claim if span.to <= (old self).text().size { is_inserted(old self, span, passage, self) }
 
   @clear_for(span)
   spec before = self
   first = @fields.size
+  inserted = Inserted { passage: next_passage(self), first_new_field: first }
   arrived = joining.arrival(self, span, passage)
   for index, piece in arrived {
     invariant @fields.size == first and keeps_text(before.fields, @fields)
@@ -23,7 +27,7 @@ pub fn Document.insert(edit self, span: Span, passage: Document) -> Int {
     }
   }
 
-  // The field of a blank that has joined is left unused, like one whose copies have been erased.
+  // A blank that has joined leaves its field unused, but numbering.stet needs that to be kept.
   @fields.extend(passage.fields)
   proof places.reads_the_same(@pieces, before.fields, @fields, 0)
   spec added = arrived
@@ -32,7 +36,7 @@ pub fn Document.insert(edit self, span: Span, passage: Document) -> Int {
     has_arrived(before, span, added, self)
   }
 
-  first
+  inserted
 }
 
 // The passage has taken the span's place, with just the links that links.stet gives it.
