@@ -1,4 +1,4 @@
-import ../pad/change { Change }
+import ../change { Change }
 import ../pad/pad { Pad }
 import ../pad/passage
 import ../pad/pieces { Piece }

@@ -1,7 +1,7 @@
 // Compares which emptied copies are left with a plain model, written from the rules' words.
+import ../change { Change }
 import ../helpers { passage_of }
 import ../span { Span }
-import ./change { Change }
 import ./pad { Pad }
 
 // Every copy is of one blank, so filling any of them shows where they all are.

@@ -1,9 +1,9 @@
 // A draft as it's being edited: where the caret is, and which blank it's in. What the keys do is in
 // this module's parts.
+import ../change { Change }
 import ../snippets/library { Library }
 import ../span { Span }
 import ./capitals { capitalize, is_capitalized }
-import ./change { Change }
 import ./document { Document, is_inserted, is_separated }
 import ./pieces { BlankState, Field, bytes_of, keeps_text }
 import ./places { edited }

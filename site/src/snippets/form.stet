@@ -1,8 +1,7 @@
 // The snippet editor's fields, with an Undo of their own. The browser's would miss what a button
 // inserts, and go on into the draft.
-import extra/undo
-import ../pad/burst { Burst }
-import ../pad/change
+import ../change
+import ../history { History }
 import ../span { Span }
 import ./entry { Entry }
 
@@ -12,17 +11,12 @@ pub type Input = abbreviation | title | source
 // What the fields hold, and what's selected in the one that was last in use.
 data Version { entry: Entry, input: Input, selection: Span }
 
-pub type Form {
-  now: Version,
-  steps: undo.History<Version>,
-  burst: Burst? = none,
-  is_composing: Bool = false,
-}
+pub type Form { now: Version, steps: History<Version> }
 
 pub fn Form.new(entry: Entry) -> Form {
   Form {
     now: Version { entry, input: :abbreviation, selection: Span.at(0) },
-    steps: undo.History<Version>.new(max_steps: 300),
+    steps: History<Version>(),
   }
 }
 
@@ -49,10 +43,8 @@ pub fn Form.follow(edit self, input: Input, text: Str, caret: Size, is_composing
   if text == @text(input) { return }
   if input != @now.input { @select(input, Span.at(@text(input).size)) }
   made = change.between(@text(input), @now.selection, text, caret)
-  goes_on = @is_composing or (@burst is some(burst) and burst.takes(made, @now.selection))
-  if not goes_on { @steps.record(@now) }
+  @steps.record_edit(@now, made, @now.selection, Span.at(caret), is_composing: is_composing)
   @set(text, Span.at(caret))
-  (@burst, @is_composing) = (Burst.after(made, Span.at(caret)), is_composing)
 }
 
 // Replaces the selection, as one step. The part that's `to_select` is left ready to be typed over.
@@ -62,7 +54,6 @@ pub fn Form.insert(edit self, before: Str, to_select: Str, after: Str) {
   from = at.from + before.size
   @steps.record(@now)
   @set(text, Span { from, to: from + to_select.size })
-  @end_step()
 }
 
 fn Form.set(edit self, text: Str, selection: Span) {
@@ -75,15 +66,8 @@ fn Form.set(edit self, text: Str, selection: Span) {
   @now.selection = selection
 }
 
-pub fn Form.end_step(edit self) { (@burst, @is_composing) = (none, false) }
+pub fn Form.end_step(edit self) { @steps.end_step() }
 
 // These two return false if there's no step to take.
-pub fn Form.undo(edit self) -> Bool {
-  @end_step()
-  @steps.undo(edit @now)
-}
-
-pub fn Form.redo(edit self) -> Bool {
-  @end_step()
-  @steps.redo(edit @now)
-}
+pub fn Form.undo(edit self) -> Bool { @steps.undo(edit @now) }
+pub fn Form.redo(edit self) -> Bool { @steps.redo(edit @now) }

@@ -1,9 +1,9 @@
 // The draft that's open, and what each event in its textarea does.
 import page
 import widgets/toasts
-import ../pad/change { Change }
+import ../change { Change }
+import ../history { History }
 import ../pad/document { Document }
-import ../pad/history { History }
 import ../pad/pad { Pad }
 import ../pad/trigger { Trigger }
 import ../snippets/snippet { Snippet }
@@ -15,7 +15,7 @@ import ./welcome
 
 pub var draft_id: Text? = none  // It's none until the drafts have loaded.
 pub var current = Pad {}
-pub var steps = History()
+pub var steps = History<Pad>()
 
 // The textarea's text while a word is being composed or dragged. Changing it then would break the
 // word off, or lose the place to drop it, so the pad catches up afterward.
@@ -51,7 +51,7 @@ pub fn open_new() { open(page.uuid()) }
 fn open_newest() { open(drafts.newest_first.first() else page.uuid()) }
 
 fn load() {
-  (@current, @steps, @pending) = (Pad.open(@saved), History(), none)
+  (@current, @steps, @pending) = (Pad.open(@saved), History<Pad>(), none)
   update_field()
 }
 
@@ -91,10 +91,16 @@ pub fn take_input(after: Str, is_unfinished: Bool) {
   (before, found) = (@current, @ready)
   (made, unlinked) = @current.follow(after, caret)
   report_unlinked(unlinked)
-  @steps.record_edit(before, made, @current)
+  record_edit(before, made)
   is_at_caret = made.span == before.selection and made.end() == caret
   if found is some(abbreviation) and made.ends_word() and is_at_caret { expand(abbreviation) }
   save_and_show()
+}
+
+// A key that leaves the draft as it was is no step to undo.
+fn record_edit(before: Pad, change: Change) {
+  if before.document == @current.document { return }
+  @steps.record_edit(before, change, before.selection, @current.selection)
 }
 
 fn report_unlinked(labels: [Text]) {
@@ -113,7 +119,7 @@ pub fn stop_erasing() { @current.stop_erasing() }
 pub fn apply(change: Change) {
   before = copy @current
   report_unlinked(@current.apply(change))
-  @steps.record_edit(before, change, @current)
+  record_edit(before, change)
   save_and_show()
 }
 
@@ -121,7 +127,7 @@ pub fn apply(change: Change) {
 pub fn break_line() -> Bool {
   before = copy @current
   if not @current.break_line() { return false }
-  @steps.record_edit(before, Change { span: before.selection, typed: "\n" }, @current)
+  record_edit(before, Change { span: before.selection, typed: "\n" })
   save_and_show()
   true
 }
@@ -182,12 +188,14 @@ fn report_filled(labels: [Text]) {
 }
 
 pub fn undo() {
-  @steps.undo(edit @current)
+  _ = @steps.undo(edit @current)
+  @current.stop_erasing()
   save_and_show()
 }
 
 pub fn redo() {
-  @steps.redo(edit @current)
+  _ = @steps.redo(edit @current)
+  @current.stop_erasing()
   save_and_show()
 }
 

@@ -1,5 +1,5 @@
 // A text field reports only its new text, so this works out what was done to it.
-import ../span { Span }
+import ./span { Span }
 
 pub data Change { span: Span, typed: Text }
 
