@@ -6,15 +6,16 @@ import ./state/editing
 import ./state/screens { Screen }
 import ./state/suggestions
 import ./state/writing
-import ./views/editor { SnippetEditor, take_browser_undo }
+import ./views/editor { SnippetEditor }
 import ./views/snippet_list { SnippetsScreen }
 import ./views/suggestion_list { SuggestionsScreen }
+import ./views/undo_keys
 import ./views/write { WriteScreen }
 
 const config = site.Config { base: "./", render: :in_browser }
 
 view Page() {
-  <div class="app" on.beforeinput={take_browser_undo(event)}>
+  <div class="app" on.beforeinput={undo_keys.take_event_for_editor(event)}>
     <header class="top">
       <h1>
         <span class="logo" aria-hidden="true">"”"</span><span class="wide-only">"Ditto"</span>

@@ -1,12 +1,12 @@
 import icons { Icon }
 import router
 import widgets/dialog
-import widgets/shortcuts
 import widgets/toasts
 import ../snippets/entry { Entry }
 import ../state/editing
 import ../state/shelf
 import ./insert_bar { InsertBar }
+import ./undo_keys
 import ./wording { Preview }
 
 pub view SnippetEditor(start: Entry) {
@@ -56,7 +56,12 @@ pub view SnippetEditor(start: Entry) {
     }
   }
 
-  <dialog.Dialog class="editor" aria-label={@heading} on.close={cancel()} on.keydown={press(event)}>
+  <dialog.Dialog
+    class="editor"
+    aria-label={@heading}
+    on.close={cancel()}
+    on.keydown={undo_keys.take_key(event)}
+  >
     <form on.submit={save()} on.compositionend={editing.end_composing()}>
       <h2>{@heading}</h2>
       <div class="fields">
@@ -118,29 +123,6 @@ pub view SnippetEditor(start: Entry) {
       </footer>
     </form>
   </dialog.Dialog>
-}
-
-fn press(key: KeyEvent) {
-  match shortcuts.keys_of(key) else return {
-    "mod+z" => editing.undo()
-    "mod+shift+z" | "mod+y" => editing.redo()
-    else => return
-  }
-
-  key.prevent_default()
-}
-
-// The browser's own Undo, as from its menu, comes to whichever field it last saw edited, even one
-// that's behind the editor.
-pub fn take_browser_undo(event: TextEvent) {
-  if editing.opened is none { return }
-  match event.input_type {
-    "historyUndo" => editing.undo()
-    "historyRedo" => editing.redo()
-    else => return
-  }
-
-  event.prevent_default()
 }
 
 fn may_replace_newer() -> Bool {

@@ -2,10 +2,10 @@
 import browser
 import widgets/combobox
 import widgets/shortcuts
-import ../state/editing
 import ../state/writing
 import ./hint
 import ./layers { Layers }
+import ./undo_keys
 
 pub view Paper() {
   var has_focus = false
@@ -97,30 +97,17 @@ fn may_erase(key: KeyEvent) -> Bool {
 }
 
 fn run_shortcut(key: KeyEvent) {
-  match shortcuts.keys_of(key) else return {
-    "mod+z" => writing.undo()
-    "mod+shift+z" | "mod+y" => writing.redo()
-    hint.separate_keys => if not writing.separate() { return }
-    else => return
-  }
-
-  key.prevent_default()
+  if shortcuts.keys_of(key) != hint.separate_keys { return undo_keys.take_key(key) }
+  if writing.separate() { key.prevent_default() }
 }
 
-// Undo can also come from the browser's menu, or from shaking a phone. It comes here even while
-// the snippet editor covers the pad.
 fn before_input(event: TextEvent) {
-  if editing.opened is not none { return event.prevent_default() }
+  if undo_keys.keep_from_draft(event) { return }
   if not event.is_composing { writing.catch_up() }
-  match event.input_type {
-    "historyUndo" => writing.undo()
-    "historyRedo" => writing.redo()
-    kind => {
-      writing.note_selection()
-      if not kind.starts_with("delete") { return }
-      writing.apply(writing.current.change_past_end(kind.ends_with("Backward")) else return)
-    }
-  }
+  if undo_keys.take_event(event) { return }
 
+  writing.note_selection()
+  if not event.input_type.starts_with("delete") { return }
+  writing.apply(writing.current.change_past_end(event.input_type.ends_with("Backward")) else return)
   event.prevent_default()
 }

@@ -1,38 +1,7 @@
 import test_tabs { css }
-import ./steps { keys, notices, open_empty_draft, signature }
+import ./steps { keys, notices, open_empty_draft }
 
 with test_tabs
-
-test "undoing an expansion gives back the word that was typed" {
-  tab = open_empty_draft()
-  expect tab.is_disabled("Undo")
-  keys(tab, "my sig ")
-  expect tab.value("Draft") == "my {signature} " and tab.is_visible("10 words")
-  tab.press("ctrl+z")
-  keys(tab, "file")
-  expect tab.value("Draft") == "my sig file" and tab.is_visible("3 words")
-}
-
-test "undo and redo go a word at a time, in every linked blank" {
-  tab = open_empty_draft()
-  keys(tab, "inv Ann Lee⌫⌫")
-  for name in ["Ann Lee", "Ann", "[Name]"] {
-    tab.click("Undo")
-    expect tab.texts(css(".paper .linked")) == [name, name]
-  }
-
-  tab.press("ctrl+shift+z")
-  tab.click("Redo")
-  keys(tab, "s")
-  expect tab.texts(css(".paper .linked")) == ["Ann Lees", "Ann Lees"] and tab.is_disabled("Redo")
-}
-
-test "picking an option is a step of its own" {
-  tab = open_empty_draft()
-  keys(tab, "ooo ↓\n")
-  tab.press("ctrl+z")
-  expect tab.texts(css(".paper .active")) == ["[Reason]"]
-}
 
 test "copying warns of blanks that are still to be filled" {
   tab = open_empty_draft()

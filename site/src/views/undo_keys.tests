@@ -1,9 +1,40 @@
-// Undo and Redo in the snippet editor, and the draft that's behind it.
+// Undo and Redo in the pad, and in the snippet editor with a draft behind it.
 import random
 import test_tabs { BrowserTab, css }
-import ./steps { keys, open_empty_draft, open_snippets }
+import ./steps { keys, open_empty_draft, open_snippets, signature }
 
 with test_tabs
+
+test "undoing an expansion gives back the word that was typed" {
+  tab = open_empty_draft()
+  expect tab.is_disabled("Undo")
+  keys(tab, "my sig ")
+  expect tab.value("Draft") == "my {signature} " and tab.is_visible("10 words")
+  tab.press("ctrl+z")
+  keys(tab, "file")
+  expect tab.value("Draft") == "my sig file" and tab.is_visible("3 words")
+}
+
+test "undo and redo go a word at a time, in every linked blank" {
+  tab = open_empty_draft()
+  keys(tab, "inv Ann Lee⌫⌫")
+  for name in ["Ann Lee", "Ann", "[Name]"] {
+    tab.click("Undo")
+    expect tab.texts(css(".paper .linked")) == [name, name]
+  }
+
+  tab.press("ctrl+shift+z")
+  tab.click("Redo")
+  keys(tab, "s")
+  expect tab.texts(css(".paper .linked")) == ["Ann Lees", "Ann Lees"] and tab.is_disabled("Redo")
+}
+
+test "picking an option is a step of its own" {
+  tab = open_empty_draft()
+  keys(tab, "ooo ↓\n")
+  tab.press("ctrl+z")
+  expect tab.texts(css(".paper .active")) == ["[Reason]"]
+}
 
 test "Undo takes back what a button inserted, and leaves the draft as it was pasted" {
   letter = "Dear Ann, your order ships on Monday."
