@@ -2,36 +2,56 @@
 import browser
 import ../span { Span }
 
-fn textarea(id: Str) -> HTMLTextAreaElement? {
-  (try document.get_element_by_id(id)).as<HTMLTextAreaElement>()
-}
-
-fn input(id: Str) -> HTMLInputElement? {
-  (try document.get_element_by_id(id)).as<HTMLInputElement>()
-}
-
 // It's none unless the field holds `text`, as when an edit hasn't been reported yet.
-pub fn selection(id: Str, text: Str) -> Span? {
-  (value, start, end) = if textarea(id) is some(field) {
-    (field.value, field.selection_start, field.selection_end)
-  } else {
-    field = try input(id)
-    (field.value, try field.selection_start, try field.selection_end)
-  }
-
-  if value != text { return none }
-  Span { from: String.slice(text, 0, start).size, to: String.slice(text, 0, end).size }
-}
+pub fn selection(id: Str, text: Str) -> Span? { (try find(id)).selection_in(text) }
 
 // A new value sends the caret to the end, so the two are set together, before another key can come.
 pub fn show(id: Str, text: Str, selected: Span) {
-  if selection(id, text) == selected { return }
-  (start, end) = (text[..selected.from].utf16_size(), text[..selected.to].utf16_size())
-  if textarea(id) is some(field) {
-    if field.value != text { field.value = text }
-    field.set_selection_range(start, end)
-  } else if input(id) is some(field) {
-    if field.value != text { field.value = text }
-    field.set_selection_range(start, end)
+  field = find(id) else return
+  if field.selection_in(text) == selected { return }
+  if field.value() != text { field.set_value(text) }
+  field.set_range(text[..selected.from].utf16_size(), text[..selected.to].utf16_size())
+}
+
+fn TextField.selection_in(self, text: Str) -> Span? {
+  if @value() != text { return none }
+  (start, end) = try @range()
+  Span { from: String.slice(text, 0, start).size, to: String.slice(text, 0, end).size }
+}
+
+// The browser gives these two the same members, but no type in common.
+type TextField = textarea(HTMLTextAreaElement) | input(HTMLInputElement)
+
+fn find(id: Str) -> TextField? {
+  element = try document.get_element_by_id(id)
+  if element.as<HTMLTextAreaElement>() is some(it) { return :textarea(it) }
+  :input(try element.as<HTMLInputElement>())
+}
+
+fn TextField.value(self) -> Text {
+  match self {
+    :textarea(it) => it.value
+    :input(it) => it.value
+  }
+}
+
+fn TextField.set_value(self, text: Str) {
+  match self {
+    :textarea(it) => it.value = text
+    :input(it) => it.value = text
+  }
+}
+
+fn TextField.range(self) -> (Int, Int)? {
+  match self {
+    :textarea(it) => (it.selection_start, it.selection_end)
+    :input(it) => (try it.selection_start, try it.selection_end)
+  }
+}
+
+fn TextField.set_range(self, start: Int, end: Int) {
+  match self {
+    :textarea(it) => it.set_selection_range(start, end)
+    :input(it) => it.set_selection_range(start, end)
   }
 }
