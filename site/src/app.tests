@@ -1,5 +1,5 @@
 import test_tabs { css, open_tab, wait }
-import ./views/steps { keys, open_snippets, write_snippet }
+import ./views/steps { keys, open_snippets, signature, write_snippet }
 
 with test_tabs
 
@@ -14,6 +14,37 @@ test "a first visit opens on a passage that's waiting for its next blank" {
     "[Detail]", "[Amount]", "[Order]", "[Detail 2]", "[Detail]", "[Name]", "[Day]", "[Time]",
     "[Name 2]", "[Day]",
   ]
+}
+
+test "README.md's examples run as shown, from a first visit" {
+  set_time_limit(120s)
+  tab = open_tab("/")
+  tab.click("New draft")
+  keys(tab, "inv Ann⇥A-17⇥$40⇥")
+  tab.click("Copy")
+  expect tab.copied()
+    == "Dear Ann,\n\nInvoice A-17 for $40 is still open. Could you settle it by March 15, 2027, "
+      + "quoting A-17 as the reference? If you’ve already paid, Ann, please ignore this note."
+      + "\n\n{signature}"
+
+  wait(10s)  // A notice can cover the editor's buttons until it goes.
+  tab.click("Snippets")
+  write_snippet(tab, "ty", `Thank you, {Name}. See you soon, {Name}!`)
+  tab.click("Save snippet")
+  tab.click("Write")
+  tab.click("New draft")
+  keys(tab, "ty Bo")
+  expect tab.value("Draft") == "Thank you, Bo. See you soon, Bo!"
+
+  wait(10s)
+  tab.click(css("[role=tab]", showing: "Suggestions"))
+  expect tab.count(css("article")) == 2
+  tab.click(css("article:first-of-type button", text: "Make it a snippet"))
+  tab.click("Save snippet")
+  tab.click("Write")
+  tab.click("New draft")
+  keys(tab, ";app ")
+  expect tab.value("Draft").starts_with("I’m sorry that the [Detail] reached you damaged.")
 }
 
 test "repeated wording is underlined in the pad until it has a shortcut" {
